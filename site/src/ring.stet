@@ -1,0 +1,127 @@
+// The ring's ledger: which burrows are open, and whose each nut is. Other modules can only change a
+// Ring through these methods, so its rules hold whatever they do.
+import ./wheel { Arc, Hue, apart, clockwise }
+
+// Burrows need this many degrees between them, so that their mounds don't overlap.
+pub const elbow_room = 15
+
+pub type NutId = Size
+
+// A burrow is known by its hue, so `keeper` is the hue of the burrow that the nut belongs to.
+pub data Nut { hue: Hue, keeper: Hue }
+
+pub type Ring {
+  pub readonly burrows: Set<Hue>,
+  pub readonly nuts: Map<NutId, Nut> = Map(),
+  pub readonly scattered: Size = 0,
+  pub readonly planted: Size = 0,
+}
+  // Every nut belongs to the first burrow at or after its color.
+  claim every _, nut in @nuts { is_first_from(nut.hue, nut.keeper, @burrows) }
+  // No nut is lost. Each that was ever scattered is still kept, unless it has been planted.
+  claim @nuts.size + @planted == @scattered
+  claim every id, _ in @nuts { id < @scattered }
+  // There's always a burrow, and no two are crowded together.
+  claim @burrows.size >= 1
+  claim every a in @burrows {
+    every b in @burrows { a == b or apart(a, b) >= elbow_room }
+  }
+
+// Whether `burrow` is the first that's met, going clockwise from `hue`.
+pub spec fn is_first_from(hue: Hue, burrow: Hue, burrows: Set<Hue>) -> Bool {
+  burrows.has(burrow) and every other in burrows { clockwise(hue, burrow) <= clockwise(hue, other) }
+}
+
+pub fn Ring.new(first_burrow: Hue) -> Ring { Ring { burrows: Set.of([first_burrow]) } }
+
+// The burrow that looks after this hue.
+pub fn Ring.keeper_of(self, hue: Hue) -> Hue {
+  claim is_first_from(hue, result, @burrows)
+
+  @burrows.keys().min_by(burrow => clockwise(hue, burrow)) else panic("a ring has a burrow")
+}
+
+// The next burrow clockwise. A lone burrow is its own neighbor.
+pub fn Ring.next_door(self, burrow: Hue) -> Hue { @keeper_of(wheel.turned(burrow, 1)) }
+
+// The hues that a burrow here looks after, or would if it were dug.
+pub fn Ring.arc_of(self, burrow: Hue) -> Arc {
+  after =
+    @burrows.keys().max_by(other => clockwise(burrow, other)) else panic("a ring has a burrow")
+  Arc { after, end: burrow }
+}
+
+pub fn Ring.has_room_at(self, hue: Hue) -> Bool {
+  @burrows.keys().all(burrow => apart(burrow, hue) >= elbow_room)
+}
+
+// Opens a burrow, which takes over the nuts in its arc. Returns false if there's no room for it.
+pub fn Ring.dig(edit self, hue: Hue) -> Bool {
+  claim result == every burrow in old @burrows { apart(burrow, hue) >= elbow_room }
+  claim if not result { identical(self, old self) }
+  claim if result {
+    every h: Hue { @burrows.has(h) == (h == hue or (old @burrows).has(h)) }
+  }
+
+  // The nuts in the new arc go to the new burrow, and no other nut moves.
+  claim if result {
+    every id, nut in old @nuts {
+      @nuts.get(id) == if @arc_of(hue).has(nut.hue) { Nut { ..nut, keeper: hue } } else { nut }
+    }
+  }
+
+  claim @nuts.size == old @nuts.size
+
+  if not @has_room_at(hue) { return false }
+  arc = @arc_of(hue)
+  for _, edit nut in @nuts {
+    if arc.has(nut.hue) { nut.keeper = hue }
+  }
+
+  @burrows.add(hue)
+  true
+}
+
+// Closes a burrow, and hands its nuts to the one next door. The last burrow can't retire.
+pub fn Ring.retire(edit self, burrow: Hue) -> Bool {
+  claim result == ((old @burrows).has(burrow) and old @burrows.size > 1)
+  claim if not result { identical(self, old self) }
+  claim if result {
+    every h: Hue { @burrows.has(h) == (h != burrow and (old @burrows).has(h)) }
+  }
+
+  // Every nut is still there, in its own color, and only the retired keeper's have moved.
+  claim every id, nut in old @nuts {
+    @nuts.get(id) is some(now) and now.hue == nut.hue and (nut.keeper == burrow or now == nut)
+  }
+
+  claim @nuts.size == old @nuts.size
+
+  if not @burrows.has(burrow) or @burrows.size == 1 { return false }
+  heir = @next_door(burrow)
+  for _, edit nut in @nuts {
+    if nut.keeper == burrow { nut.keeper = heir }
+  }
+
+  _ = @burrows.swap_remove(burrow)
+  true
+}
+
+// A nut belongs to its keeper from the moment that it falls, wherever it lands.
+pub fn Ring.scatter(edit self, hue: Hue) -> NutId {
+  claim not (old @nuts).has(result) and @nuts.get(result)?.hue == hue
+  claim every id, nut in old @nuts { @nuts.get(id) == nut }
+
+  id = @scattered
+  @nuts[id] = Nut { hue, keeper: @keeper_of(hue) }
+  @scattered += 1
+  id
+}
+
+// Planting is the only way for a nut to leave the ring.
+pub fn Ring.plant(edit self, id: NutId) {
+  claim not @nuts.has(id)
+  claim every other, nut in old @nuts { other == id or @nuts.get(other) == nut }
+
+  if @nuts.swap_remove(id) is not none { @planted += 1 }
+}

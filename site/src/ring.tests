@@ -1,0 +1,53 @@
+fn ring_of(burrows: [Hue], nuts: [Hue]) -> Ring {
+  var ring = Ring(burrows[0])
+  for burrow in burrows[1..] { expect ring.dig(burrow) }
+  for hue in nuts { _ = ring.scatter(hue) }
+  ring
+}
+
+fn keepers(ring: Ring) -> List<Hue> { ring.nuts.values().map(nut => nut.keeper) }
+
+test "a nut belongs to the first burrow at or after its color, around the top of the wheel too" {
+  expect keepers(ring_of([200, 40, 300], [39, 40, 41, 300, 301, 0])) == [40, 40, 200, 300, 40, 40]
+}
+
+test "a new burrow takes the nuts in its arc, and no others" {
+  var ring = ring_of([40, 200], [40, 41, 100, 101, 200, 201])
+  expect ring.dig(100)
+  expect keepers(ring) == [40, 100, 100, 200, 200, 40]
+}
+
+test "a retiring burrow hands its nuts next door" {
+  var ring = ring_of([40, 200, 300], [10, 100, 250])
+  expect ring.retire(300)
+  expect keepers(ring) == [40, 200, 40]
+}
+
+test "a burrow needs elbow room, and the last one stays" {
+  var ring = ring_of([5], [100])
+  expect not ring.dig(5) and not ring.dig(19) and not ring.dig(351)
+  expect not ring.retire(5) and not ring.retire(6)
+  expect ring.dig(350) and ring.dig(20)
+}
+
+type Change = dig(Hue) | retire(near: Hue) | scatter(Hue) | plant(u8)
+
+test "after any changes, walking clockwise from a nut's color leads to its keeper" (
+  changes: List<Change>,
+) {
+  var ring = Ring(0)
+  for change in changes {
+    match change {
+      :dig(hue) => _ = ring.dig(hue)
+      :retire(near) => _ = ring.retire(ring.keeper_of(near))
+      :scatter(hue) => _ = ring.scatter(hue)
+      :plant(id) => ring.plant(id % 8)
+    }
+  }
+
+  for _, nut in ring.nuts {
+    var at: Int = nut.hue
+    while not ring.burrows.has(at) { at = (at + 1) % 360 }
+    expect nut.keeper == at
+  }
+}

@@ -1,5 +1,6 @@
-// The ring's ledger: which burrows are open, and whose each nut is. Other modules can only change a
-// Ring through these methods, so its rules hold whatever they do.
+// The ring's ledger: which burrows are open, which shortcuts they know, and whose each nut is.
+// Other modules can only change a Ring through these methods, so its rules hold whatever they do.
+import ./shortcuts { Reach, Shortcuts }
 import ./wheel { Arc, Hue, apart, clockwise }
 
 // Burrows need this many degrees between them, so that their mounds don't overlap.
@@ -11,7 +12,7 @@ pub type NutId = Size
 pub data Nut { hue: Hue, keeper: Hue }
 
 pub type Ring {
-  pub readonly burrows: Set<Hue>,
+  pub readonly burrows: Map<Hue, Shortcuts>,
   pub readonly nuts: Map<NutId, Nut> = Map(),
   pub readonly scattered: Size = 0,
   pub readonly planted: Size = 0,
@@ -23,16 +24,19 @@ pub type Ring {
   claim every id, _ in @nuts { id < @scattered }
   // There's always a burrow, and no two are crowded together.
   claim @burrows.size >= 1
-  claim every a in @burrows {
-    every b in @burrows { a == b or apart(a, b) >= elbow_room }
+  claim every a, _ in @burrows {
+    every b, _ in @burrows { a == b or apart(a, b) >= elbow_room }
   }
 
 // Whether `burrow` is the first that's met, going clockwise from `hue`.
-pub spec fn is_first_from(hue: Hue, burrow: Hue, burrows: Set<Hue>) -> Bool {
-  burrows.has(burrow) and every other in burrows { clockwise(hue, burrow) <= clockwise(hue, other) }
+pub spec fn is_first_from(hue: Hue, burrow: Hue, burrows: Map<Hue, Shortcuts>) -> Bool {
+  burrows.has(burrow)
+    and every other, _ in burrows { clockwise(hue, burrow) <= clockwise(hue, other) }
 }
 
-pub fn Ring.new(first_burrow: Hue) -> Ring { Ring { burrows: Set.of([first_burrow]) } }
+pub fn Ring.new(first_burrow: Hue) -> Ring {
+  Ring { burrows: Map.of_pairs([(first_burrow, Shortcuts.all_to(first_burrow))]) }
+}
 
 // The burrow that looks after this hue.
 pub fn Ring.keeper_of(self, hue: Hue) -> Hue {
@@ -42,10 +46,18 @@ pub fn Ring.keeper_of(self, hue: Hue) -> Hue {
 }
 
 // The next burrow clockwise. A lone burrow is its own neighbor.
-pub fn Ring.next_door(self, burrow: Hue) -> Hue { @keeper_of(wheel.turned(burrow, 1)) }
+pub fn Ring.next_door(self, burrow: Hue) -> Hue {
+  claim is_first_from((burrow + 1) % 360, result, @burrows)
+
+  @keeper_of(wheel.turned(burrow, 1))
+}
 
 // The hues that a burrow here looks after, or would if it were dug.
 pub fn Ring.arc_of(self, burrow: Hue) -> Arc {
+  claim if @burrows.has(burrow) {
+    every hue: Hue { result.has(hue) == is_first_from(hue, burrow, @burrows) }
+  }
+
   after =
     @burrows.keys().max_by(other => clockwise(burrow, other)) else panic("a ring has a burrow")
   Arc { after, end: burrow }
@@ -57,7 +69,7 @@ pub fn Ring.has_room_at(self, hue: Hue) -> Bool {
 
 // Opens a burrow, which takes over the nuts in its arc. Returns false if there's no room for it.
 pub fn Ring.dig(edit self, hue: Hue) -> Bool {
-  claim result == every burrow in old @burrows { apart(burrow, hue) >= elbow_room }
+  claim result == every burrow, _ in old @burrows { apart(burrow, hue) >= elbow_room }
   claim if not result { identical(self, old self) }
   claim if result {
     every h: Hue { @burrows.has(h) == (h == hue or (old @burrows).has(h)) }
@@ -73,12 +85,13 @@ pub fn Ring.dig(edit self, hue: Hue) -> Bool {
   claim @nuts.size == old @nuts.size
 
   if not @has_room_at(hue) { return false }
-  arc = @arc_of(hue)
+  (arc, neighbor) = (@arc_of(hue), @keeper_of(hue))
   for _, edit nut in @nuts {
     if arc.has(nut.hue) { nut.keeper = hue }
   }
 
-  @burrows.add(hue)
+  // A newcomer knows only its neighbor, until its shortcuts are repaired.
+  @burrows[hue] = Shortcuts.all_to(neighbor)
   true
 }
 
@@ -124,4 +137,35 @@ pub fn Ring.plant(edit self, id: NutId) {
   claim every other, nut in old @nuts { other == id or @nuts.get(other) == nut }
 
   if @nuts.swap_remove(id) is not none { @planted += 1 }
+}
+
+// ## Shortcuts
+// Digging and retiring tell nobody but the neighbors, so other keepers' shortcuts go out of date.
+
+// The burrow that a shortcut ought to lead to.
+pub fn Ring.right_end(self, burrow: Hue, reach: Reach) -> Hue { @keeper_of(reach.aim_from(burrow)) }
+
+// Points one shortcut at the first burrow that's at least its reach away.
+pub fn Ring.repair(edit self, burrow: Hue, reach: Reach) {
+  claim identical(@nuts, old @nuts) and @burrows.size == old @burrows.size
+  claim every other, known in old @burrows { other == burrow or @burrows.get(other) == known }
+  claim if (old @burrows).get(burrow) is some(before) {
+    @burrows.get(burrow) is some(now)
+      and is_first_from((burrow + reach.degrees) % 360, now.end(reach), @burrows)
+      and every other: Reach { other == reach or now.end(other) == before.end(other) }
+  }
+
+  end = @right_end(burrow, reach)
+  if edit @burrows.get(burrow) is some(known) { known.point(reach, end) }
+}
+
+// A keeper who hears of a dead end sends runners next door instead, until it learns a better way.
+pub fn Ring.forget(edit self, burrow: Hue, dead_end: Hue) {
+  claim identical(@nuts, old @nuts) and @burrows.size == old @burrows.size
+  claim if @burrows.get(burrow) is some(known) and not @burrows.has(dead_end) {
+    every reach: Reach { known.end(reach) != dead_end }
+  }
+
+  neighbor = @next_door(burrow)
+  if edit @burrows.get(burrow) is some(known) { known.redirect(dead_end, neighbor) }
 }

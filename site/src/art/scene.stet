@@ -1,0 +1,40 @@
+// Draws a frame, from the ground up.
+import browser
+import gpu
+import graphics { Frame, RenderPass, Texture }
+import shading { Camera2d, transparent }
+import ../layout
+import ./film
+import ./ground
+import ./paint { Instant }
+import ./wreath
+
+// The things that never change, which stay on the GPU.
+pub type Scenery { grass: gpu.Buffer<ground.Tuft>, wreath: gpu.Buffer<wreath.Leaf> }
+
+pub fn Scenery.new() -> Scenery {
+  Scenery { grass: gpu.Buffer.of(ground.tufts()), wreath: gpu.Buffer.of(wreath.leaves()) }
+}
+
+pub fn Scenery.draw(self, canvas: HTMLCanvasElement, time: F32) {
+  var frame = Frame.new(canvas)
+  camera = layout.camera(F32(frame.width) / F32(frame.height))
+  now = Instant { time, pixel: camera.size.y / F32(frame.height) }
+  light = gather_light(edit frame, camera, now)
+  scene = frame.render_to_texture(frame.width, frame.height, transparent, (edit pass) => {
+    pass.camera = camera
+    ground.draw(edit pass, @grass, now)
+    pass.fill_with_alpha(:multiply, pixel => pixel.sample(light, pixel.uv))
+    wreath.draw(edit pass, @wreath, now)
+  })
+
+  film.develop(frame, scene)
+}
+
+// All the light that falls on the ground. It's soft, so a small picture will do.
+fn gather_light(edit frame: Frame, camera: Camera2d, now: Instant) -> Texture {
+  frame.render_to_texture(frame.width / 4 + 1, frame.height / 4 + 1, transparent, (edit pass) => {
+    pass.camera = camera
+    pass.fill(pixel => ground.moonlight(pixel.position_2d(), now.time))
+  })
+}

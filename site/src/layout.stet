@@ -1,0 +1,28 @@
+// Where things are in the clearing. The middle of the ring is (0, 0), and y runs down.
+import math { tau }
+import shading { Camera2d, Vec2, direction, modulo, vec2 }
+import ./wheel { Hue }
+
+pub const ring_radius: F32 = 100
+
+// The window always shows this far from the middle, in every direction.
+const reach_of_view: F32 = 148
+
+pub fn camera(aspect: F32) -> Camera2d {
+  half = vec2(max(aspect, 1), max(1 / aspect, 1)) * reach_of_view
+  Camera2d { top_left: half * -1, size: half * 2 }
+}
+
+// The point that's this many degrees clockwise from the top, and this far from the middle.
+pub fn place(degrees: F32, radius: F32) -> Vec2 { direction((degrees / 360 - 0.25) * tau) * radius }
+
+// The door of the burrow that has this hue.
+pub fn door(hue: Hue) -> Vec2 { place(F32(hue), ring_radius) }
+
+pub fn degrees_at(point: Vec2) -> F32 { modulo(point.x.atan2(-point.y) / tau * 360, 360) }
+
+pub fn hue_at(point: Vec2) -> Hue { degrees_at(point).round().to_int_clamped(0, 360) % 360 }
+
+expect (door(0) - vec2(0, -100)).length() < 0.01 and (door(90) - vec2(100, 0)).length() < 0.01
+
+test "a door is at its own hue" (hue: Hue) { expect hue_at(door(hue)) == hue }

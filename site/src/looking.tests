@@ -1,0 +1,30 @@
+// Helpers for tests that look at the picture.
+import shading { Vec2, vec2 }
+import test_tabs { BrowserTab, css, open_blank_tab, wait }
+
+// At this size, one unit of the clearing is two pixels.
+const window_width = 1000
+const window_height = 592
+
+pub fn open_clearing() -> BrowserTab {
+  tab = open_blank_tab()
+  tab.add_gpu()
+  tab.resize(window_width, window_height)
+  tab.set_frame_rate(10)
+  tab.visit("/")
+  wait(300ms)
+  tab
+}
+
+fn on_screen(at: Vec2) -> Vec2 { vec2(F32(window_width), F32(window_height)) / 2 + at * 2 }
+
+// Each channel runs from 0 to 255.
+pub data Seen { r: Int, g: Int, b: Int }
+
+pub fn Seen.brightness(self) -> Int { max(@r, max(@g, @b)) }
+
+pub fn look(tab: BrowserTab, at: Vec2) -> Seen {
+  pixel = on_screen(at)
+  color = tab.color_at(css("canvas"), F64(pixel.x), F64(pixel.y))
+  Seen { r: color.r, g: color.g, b: color.b }
+}

@@ -1,8 +1,9 @@
-// The page: it finds a GPU, and draws the clearing on each frame.
+// The page: it finds a GPU, and moves and draws the clearing on each frame.
 import browser
 import gpu
 import graphics
 import ./art/scene { Scenery }
+import ./session
 
 var screen: HTMLCanvasElement? = none
 var has_gpu: Bool? = none
@@ -24,10 +25,13 @@ task play {
   run while @has_gpu == true and @screen is some(canvas)
 
   scenery = Scenery()
+  var last_frame = await Window.next_frame()
   loop {
     now = await Window.next_frame()
+    session.advance(F32(now - last_frame) / 1000)
+    last_frame = now
     graphics.resize_to_display(canvas)
-    scenery.draw(canvas, F32(now / 1000.0))
+    scenery.draw(canvas, session.world)
   }
 }
 

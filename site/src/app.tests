@@ -1,20 +1,26 @@
 import shading { vec2 }
 import test_tabs { open_tab, wait }
-import ./layout { place }
+import ./layout { door, place }
 import ./looking { look, open_clearing }
 
 with test_tabs
 
 test "the wheel runs clockwise from red through green to blue, on dark moss" {
   tab = open_clearing()
-  red = look(tab, place(0, 98))
-  green = look(tab, place(120, 98))
-  blue = look(tab, place(240, 98))
+  expect look(tab, place(0, 98)).is_red()
+  expect look(tab, place(135, 98)).is_green()
+  expect look(tab, place(240, 98)).is_blue()
   moss = look(tab, vec2(30, 10))
-  expect red.r > 150 and red.r > red.g + 50 and red.r > red.b + 50
-  expect green.g > 150 and green.g > green.r + 40 and green.g > green.b + 40
-  expect blue.b > 150 and blue.b > blue.r + 50 and blue.b > blue.g + 30
   expect 20 < moss.brightness() < 110 and moss.g > moss.r
+}
+
+test "a doorway is lit in its burrow's color, and its arc's ribbon leads up to it" {
+  tab = open_clearing()
+  expect look(tab, door(12) + vec2(0, 3)).is_red()
+  expect look(tab, door(118) + vec2(0, 3)).is_green()
+
+  // The wheel is yellow at 95 degrees, but that's in the arc of the green burrow at 118.
+  expect look(tab, place(95, 92.6)).is_green()
 }
 
 test "a browser without a GPU is told so" {

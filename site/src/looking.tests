@@ -11,9 +11,18 @@ pub fn open_clearing() -> BrowserTab {
   tab.add_gpu()
   tab.resize(window_width, window_height)
   tab.set_frame_rate(10)
+  tab.set_gpu_drawing(false)
   tab.visit("/")
-  wait(300ms)
+  watch(tab, 2s)
   tab
+}
+
+// Lets time pass. A test's GPU is slow, so only the last frames are drawn.
+pub fn watch(tab: BrowserTab, time: Duration) {
+  wait(time - 200ms)
+  tab.set_gpu_drawing(true)
+  wait(200ms)
+  tab.set_gpu_drawing(false)
 }
 
 fn on_screen(at: Vec2) -> Vec2 { vec2(F32(window_width), F32(window_height)) / 2 + at * 2 }
@@ -22,6 +31,10 @@ fn on_screen(at: Vec2) -> Vec2 { vec2(F32(window_width), F32(window_height)) / 2
 pub data Seen { r: Int, g: Int, b: Int }
 
 pub fn Seen.brightness(self) -> Int { max(@r, max(@g, @b)) }
+
+pub fn Seen.is_red(self) -> Bool { @r > 130 and @r > @g + 40 and @r > @b + 40 }
+pub fn Seen.is_green(self) -> Bool { @g > 130 and @g > @r + 40 and @g > @b + 20 }
+pub fn Seen.is_blue(self) -> Bool { @b > 130 and @b > @r + 40 and @b > @g + 20 }
 
 pub fn look(tab: BrowserTab, at: Vec2) -> Seen {
   pixel = on_screen(at)

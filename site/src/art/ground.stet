@@ -18,9 +18,9 @@ fn soil(at: Vec2) -> Rgb {
   // Rotating by a short vector also scales, and the rotation hides the noise's grid.
   patches = noise(at.rotate(vec2(0.03, 0.02))) * 0.65 + noise(at.rotate(vec2(0.06, -0.11))) * 0.35
   grain = noise(at.rotate(vec2(0.5, 0.4))) * 0.5 + noise(at.rotate(vec2(1.3, -0.7))) * 0.5
-  moss = rgb(0.022, 0.062, 0.05).mix(rgb(0.055, 0.115, 0.055), smoothstep(0.3, 0.75, patches))
+  moss = rgb(0.018, 0.05, 0.046).mix(rgb(0.036, 0.085, 0.052), smoothstep(0.3, 0.75, patches))
   off_path = (at.length() - ring_radius - 2).abs() + (patches - 0.5) * 9 + grain * 3
-  moss.mix(rgb(0.1, 0.062, 0.045), smoothstep(13, 9, off_path)) * (0.78 + grain * 0.44)
+  moss.mix(rgb(0.042, 0.032, 0.03), smoothstep(13, 9, off_path)) * (0.78 + grain * 0.44)
 }
 
 // Three blades of grass. `seed` runs from 0 to 1, and makes each tuft a little different.

@@ -1,5 +1,5 @@
 // Shapes are cut out of flat quads by their distance from each pixel, which is negative inside.
-import shading { Rgb, Rgba, Vec2, mix, saturate, transparent }
+import shading { Rgb, Rgba, Vec2, black, mix, saturate, smoothstep, transparent }
 
 // What every shader needs to know about this frame. `pixel` is one pixel's width in the clearing.
 pub data Instant { time: F32, pixel: F32 }
@@ -9,6 +9,10 @@ pub data Layers { color: Rgba = transparent, pixel: F32 }
 
 pub fn Layers.add(edit self, distance: F32, color: Rgb, opacity: F32 = 1) {
   @color = @color.mix(color.opaque(), coverage(distance, @pixel) * opacity)
+}
+
+pub fn Layers.shadow(edit self, at: Vec2, center: Vec2, radii: Vec2) {
+  @color = @color.mix(black.opaque(), smoothstep(1, 0.4, ((at - center) / radii).length()) * 0.65)
 }
 
 // How much of a pixel is inside a shape.

@@ -3,9 +3,14 @@ import browser
 import gpu
 import graphics { Frame, RenderPass, Texture }
 import shading { Camera2d, transparent }
+import ../colors { color_of }
 import ../layout
+import ../world { World }
+import ./arcs { Ribbon }
+import ./burrow
 import ./film
 import ./ground
+import ./lamps { Lamp }
 import ./paint { Instant }
 import ./wreath
 
@@ -16,25 +21,44 @@ pub fn Scenery.new() -> Scenery {
   Scenery { grass: gpu.Buffer.of(ground.tufts()), wreath: gpu.Buffer.of(wreath.leaves()) }
 }
 
-pub fn Scenery.draw(self, canvas: HTMLCanvasElement, time: F32) {
+pub fn Scenery.draw(self, canvas: HTMLCanvasElement, world: World) {
   var frame = Frame.new(canvas)
   camera = layout.camera(F32(frame.width) / F32(frame.height))
-  now = Instant { time, pixel: camera.size.y / F32(frame.height) }
-  light = gather_light(edit frame, camera, now)
+  now = Instant { time: F32(world.time), pixel: camera.size.y / F32(frame.height) }
+  light = gather_light(edit frame, world, camera, now)
   scene = frame.render_to_texture(frame.width, frame.height, transparent, (edit pass) => {
     pass.camera = camera
     ground.draw(edit pass, @grass, now)
     pass.fill_with_alpha(:multiply, pixel => pixel.sample(light, pixel.uv))
+    arcs.draw(edit pass, ribbons(world), now)
     wreath.draw(edit pass, @wreath, now)
+    burrow.draw(edit pass, world.mounds.all, now)
   })
 
   film.develop(frame, scene)
 }
 
 // All the light that falls on the ground. It's soft, so a small picture will do.
-fn gather_light(edit frame: Frame, camera: Camera2d, now: Instant) -> Texture {
+fn gather_light(edit frame: Frame, world: World, camera: Camera2d, now: Instant) -> Texture {
   frame.render_to_texture(frame.width / 4 + 1, frame.height / 4 + 1, transparent, (edit pass) => {
     pass.camera = camera
     pass.fill(pixel => ground.moonlight(pixel.position_2d(), now.time))
+    lamps.draw(edit pass, lit_lamps(world))
+  })
+}
+
+fn lit_lamps(world: World) -> List<Lamp> {
+  world.mounds.all.map(mound => Lamp {
+    at: layout.door(mound.hue),
+    radius: 46,
+    color: (color_of(F32(mound.hue)) + 0.15) * (mound.height * (2.2 + mound.bustle * 3)),
+  })
+}
+
+fn ribbons(world: World) -> List<Ribbon> {
+  world.mounds.all.map(mound => Ribbon {
+    end: F32(mound.hue),
+    size: mound.arc,
+    color: color_of(F32(mound.hue)),
   })
 }

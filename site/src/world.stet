@@ -1,0 +1,35 @@
+// The whole clearing. The ring's ledger says what's true, and everything else catches up with it.
+import ./mounds { Mounds }
+import ./ring { Ring }
+import ./shortcuts { Reach }
+import ./wheel { Hue }
+
+pub const step_seconds: F32 = 1.0 / 60.0
+
+pub type World {
+  pub readonly ring: Ring,
+  pub readonly mounds: Mounds,
+  pub readonly time: F64 = 0.0,
+}
+
+// A ring of these burrows, whose keepers all know the right shortcuts.
+pub fn World.new(burrows: [Hue]) -> World {
+  require not burrows.is_empty()
+
+  var ring = Ring(burrows[0])
+  for hue in burrows[1..] { _ = ring.dig(hue) }
+  for hue in ring.burrows.keys() {
+    for reach in Reach.all { ring.repair(hue, reach) }
+  }
+
+  World { ring, mounds: Mounds() }
+}
+
+pub fn World.dig(edit self, hue: Hue) { _ = @ring.dig(hue) }
+
+pub fn World.retire(edit self, burrow: Hue) { _ = @ring.retire(burrow) }
+
+pub fn World.step(edit self) {
+  @time += step_seconds
+  @mounds.step(@ring, step_seconds)
+}

@@ -23,6 +23,12 @@ test "a doorway is lit in its burrow's color, and its arc's ribbon leads up to i
   expect look(tab, place(95, 92.6)).is_green()
 }
 
+test "a keeper sits on each mound" {
+  tab = open_clearing()
+  expect look(tab, door(222) + vec2(-2, -10.5)).is_fur()
+  expect look(tab, door(150) + vec2(2, -10.5)).is_fur()
+}
+
 test "a browser without a GPU is told so" {
   tab = open_tab("/")
   wait(100ms)

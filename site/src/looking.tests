@@ -32,6 +32,7 @@ pub data Seen { r: Int, g: Int, b: Int }
 
 pub fn Seen.brightness(self) -> Int { max(@r, max(@g, @b)) }
 
+pub fn Seen.is_fur(self) -> Bool { @r > 120 and @r > @g + 25 and @g > @b + 25 }
 pub fn Seen.is_red(self) -> Bool { @r > 130 and @r > @g + 40 and @r > @b + 40 }
 pub fn Seen.is_green(self) -> Bool { @g > 130 and @g > @r + 40 and @g > @b + 20 }
 pub fn Seen.is_blue(self) -> Bool { @b > 130 and @b > @r + 40 and @b > @g + 20 }

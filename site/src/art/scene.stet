@@ -6,8 +6,10 @@ import shading { Camera2d, transparent }
 import ../colors { color_of }
 import ../layout
 import ../world { World }
+import ./agouti
 import ./arcs { Ribbon }
 import ./burrow
+import ./cast
 import ./film
 import ./ground
 import ./lamps { Lamp }
@@ -33,6 +35,7 @@ pub fn Scenery.draw(self, canvas: HTMLCanvasElement, world: World) {
     arcs.draw(edit pass, ribbons(world), now)
     wreath.draw(edit pass, @wreath, now)
     burrow.draw(edit pass, world.mounds.all, now)
+    agouti.draw(edit pass, cast.agoutis(world), now)
   })
 
   film.develop(frame, scene)

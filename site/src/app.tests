@@ -29,6 +29,12 @@ test "a keeper sits on each mound" {
   expect look(tab, door(150) + vec2(2, -10.5)).is_fur()
 }
 
+test "leaves stand out from the dark floor of the forest" {
+  tab = open_clearing()
+  greens = List.filled_by(12, k => look(tab, vec2(165 + F32(k) * 2, 8)).g)
+  expect greens.any(green => green > 75) and greens.any(green => green < 45)
+}
+
 test "a browser without a GPU is told so" {
   tab = open_tab("/")
   wait(100ms)

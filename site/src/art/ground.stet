@@ -1,7 +1,7 @@
 // The floor of the clearing, and the moonlight that falls on it.
 import gpu
 import graphics { Fragment, RenderPass }
-import shading { Quad, Rgb, Rgba, Vec2, direction, noise, random, rgb, sin, smoothstep, vec2 }
+import shading { Quad, Rgb, Rgba, Vec2, direction, mix, noise, random, rgb, sin, smoothstep, vec2 }
 import ../layout { ring_radius }
 import ./paint { Instant, Layers }
 
@@ -20,7 +20,8 @@ fn soil(at: Vec2) -> Rgb {
   grain = noise(at.rotate(vec2(0.5, 0.4))) * 0.5 + noise(at.rotate(vec2(1.3, -0.7))) * 0.5
   moss = rgb(0.018, 0.05, 0.046).mix(rgb(0.036, 0.085, 0.052), smoothstep(0.3, 0.75, patches))
   off_path = (at.length() - ring_radius - 2).abs() + (patches - 0.5) * 9 + grain * 3
-  moss.mix(rgb(0.042, 0.032, 0.03), smoothstep(13, 9, off_path)) * (0.78 + grain * 0.44)
+  shade = mix(1, 0.35, smoothstep(125, 185, at.length()))
+  moss.mix(rgb(0.042, 0.032, 0.03), smoothstep(13, 9, off_path)) * ((0.78 + grain * 0.44) * shade)
 }
 
 // Three blades of grass. `seed` runs from 0 to 1, and makes each tuft a little different.

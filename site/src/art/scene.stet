@@ -11,16 +11,25 @@ import ./arcs { Ribbon }
 import ./burrow
 import ./cast
 import ./film
+import ./forest
 import ./ground
 import ./lamps { Lamp }
 import ./paint { Instant }
 import ./wreath
 
 // The things that never change, which stay on the GPU.
-pub type Scenery { grass: gpu.Buffer<ground.Tuft>, wreath: gpu.Buffer<wreath.Leaf> }
+pub type Scenery {
+  grass: gpu.Buffer<ground.Tuft>,
+  wreath: gpu.Buffer<wreath.Leaf>,
+  fronds: gpu.Buffer<forest.Frond>,
+}
 
 pub fn Scenery.new() -> Scenery {
-  Scenery { grass: gpu.Buffer.of(ground.tufts()), wreath: gpu.Buffer.of(wreath.leaves()) }
+  Scenery {
+    grass: gpu.Buffer.of(ground.tufts()),
+    wreath: gpu.Buffer.of(wreath.leaves()),
+    fronds: gpu.Buffer.of(forest.fronds()),
+  }
 }
 
 pub fn Scenery.draw(self, canvas: HTMLCanvasElement, world: World) {
@@ -36,6 +45,8 @@ pub fn Scenery.draw(self, canvas: HTMLCanvasElement, world: World) {
     wreath.draw(edit pass, @wreath, now)
     burrow.draw(edit pass, world.mounds.all, now)
     agouti.draw(edit pass, cast.agoutis(world), now)
+    forest.draw(edit pass, @fronds, light, now)
+    lamps.draw_sparks(edit pass, forest.fireflies(now.time))
   })
 
   film.develop(frame, scene)
@@ -46,7 +57,8 @@ fn gather_light(edit frame: Frame, world: World, camera: Camera2d, now: Instant)
   frame.render_to_texture(frame.width / 4 + 1, frame.height / 4 + 1, transparent, (edit pass) => {
     pass.camera = camera
     pass.fill(pixel => ground.moonlight(pixel.position_2d(), now.time))
-    lamps.draw(edit pass, lit_lamps(world))
+    lamps.draw_pools(edit pass, lit_lamps(world))
+    lamps.draw_pools(edit pass, forest.fireflies(now.time).map(fly => Lamp { ..fly, radius: 26 }))
   })
 }
 

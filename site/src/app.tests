@@ -1,11 +1,12 @@
 import shading { vec2 }
 import test_tabs { open_tab, wait }
 import ./layout { door, place }
-import ./looking { look, open_clearing }
+import ./looking { look, look_around, open_clearing }
 
 with test_tabs
 
 test "the wheel runs clockwise from red through green to blue, on dark moss" {
+  set_time_limit(3m)
   tab = open_clearing()
   expect look(tab, place(0, 98)).is_red()
   expect look(tab, place(135, 98)).is_green()
@@ -15,6 +16,7 @@ test "the wheel runs clockwise from red through green to blue, on dark moss" {
 }
 
 test "a doorway is lit in its burrow's color, and its arc's ribbon leads up to it" {
+  set_time_limit(3m)
   tab = open_clearing()
   expect look(tab, door(12) + vec2(0, 3)).is_red()
   expect look(tab, door(118) + vec2(0, 3)).is_green()
@@ -24,12 +26,22 @@ test "a doorway is lit in its burrow's color, and its arc's ribbon leads up to i
 }
 
 test "a keeper sits on each mound" {
+  set_time_limit(3m)
   tab = open_clearing()
   expect look(tab, door(222) + vec2(-2, -10.5)).is_fur()
   expect look(tab, door(150) + vec2(2, -10.5)).is_fur()
 }
 
+test "nuts are hoarded in their own colors behind the burrows, with bare ground between" {
+  set_time_limit(3m)
+  tab = open_clearing()
+  expect look_around(tab, place(10, 124)).any(seen => seen.is_red())
+  expect look_around(tab, place(222, 124)).any(seen => seen.is_blue())
+  expect look_around(tab, place(240, 124)).all(seen => seen.brightness() < 110)
+}
+
 test "leaves stand out from the dark floor of the forest" {
+  set_time_limit(3m)
   tab = open_clearing()
   greens = List.filled_by(12, k => look(tab, vec2(165 + F32(k) * 2, 8)).g)
   expect greens.any(green => green > 75) and greens.any(green => green < 45)

@@ -42,3 +42,8 @@ pub fn look(tab: BrowserTab, at: Vec2) -> Seen {
   color = tab.color_at(css("canvas"), F64(pixel.x), F64(pixel.y))
   Seen { r: color.r, g: color.g, b: color.b }
 }
+
+// Looks at a few places within about a nut's width of this one.
+pub fn look_around(tab: BrowserTab, at: Vec2) -> List<Seen> {
+  [vec2(0, 0), vec2(-2, 0), vec2(2, 0), vec2(0, -2), vec2(0, 2)].map(step => look(tab, at + step))
+}

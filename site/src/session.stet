@@ -4,7 +4,10 @@ import ./world { World, step_seconds }
 
 const first_burrows: List<Hue> = [12, 48, 70, 118, 150, 196, 222, 262, 305, 334]
 
-pub var world = World(first_burrows)
+// Steps of 137 degrees spread colors evenly around the wheel.
+const first_nuts: List<Hue> = List.filled_by(150, k => k * 137 % 360)
+
+pub var world = World(first_burrows, first_nuts)
 var unspent_seconds: F32 = step_seconds / 4
 
 // Steps are all the same length, whatever the frame rate. A hidden tab gets no frames, so the gap

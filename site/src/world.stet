@@ -1,5 +1,6 @@
 // The whole clearing. The ring's ledger says what's true, and everything else catches up with it.
 import ./mounds { Mounds }
+import ./nuts { Nuts }
 import ./ring { Ring }
 import ./shortcuts { Reach }
 import ./wheel { Hue }
@@ -9,11 +10,13 @@ pub const step_seconds: F32 = 1.0 / 60.0
 pub type World {
   pub readonly ring: Ring,
   pub readonly mounds: Mounds,
+  pub readonly nuts: Nuts,
   pub readonly time: F64 = 0.0,
 }
 
-// A ring of these burrows, whose keepers all know the right shortcuts.
-pub fn World.new(burrows: [Hue]) -> World {
+// A ring of these burrows, whose keepers all know the right shortcuts, and have hoarded nuts of the
+// colors in `stock`.
+pub fn World.new(burrows: [Hue], stock: [Hue]) -> World {
   require not burrows.is_empty()
 
   var ring = Ring(burrows[0])
@@ -22,7 +25,13 @@ pub fn World.new(burrows: [Hue]) -> World {
     for reach in Reach.all { ring.repair(hue, reach) }
   }
 
-  World { ring, mounds: Mounds() }
+  var nuts = Nuts()
+  for hue in stock {
+    id = ring.scatter(hue)
+    nuts.stock(id, ring.nuts[id])
+  }
+
+  World { ring, mounds: Mounds(), nuts }
 }
 
 pub fn World.dig(edit self, hue: Hue) { _ = @ring.dig(hue) }
@@ -32,4 +41,5 @@ pub fn World.retire(edit self, burrow: Hue) { _ = @ring.retire(burrow) }
 pub fn World.step(edit self) {
   @time += step_seconds
   @mounds.step(@ring, step_seconds)
+  @nuts.step(@ring, step_seconds)
 }

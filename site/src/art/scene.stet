@@ -14,6 +14,7 @@ import ./film
 import ./forest
 import ./ground
 import ./lamps { Lamp }
+import ./nut
 import ./paint { Instant }
 import ./wreath
 
@@ -44,7 +45,9 @@ pub fn Scenery.draw(self, canvas: HTMLCanvasElement, world: World) {
     arcs.draw(edit pass, ribbons(world), now)
     wreath.draw(edit pass, @wreath, now)
     burrow.draw(edit pass, world.mounds.all, now)
+    nut.draw(edit pass, world.nuts.bodies.filter((_, body) => body.stage is :hoarded), now)
     agouti.draw(edit pass, cast.agoutis(world), now)
+    nut.draw(edit pass, world.nuts.bodies.filter((_, body) => body.stage is not :hoarded), now)
     forest.draw(edit pass, @fronds, light, now)
     lamps.draw_sparks(edit pass, forest.fireflies(now.time))
   })

@@ -1,0 +1,82 @@
+// The nuts as they're seen. When the ledger gives one a new keeper, it hops along to that hoard.
+import math { pi }
+import shading { Vec2, modulo, saturate, sin }
+import ./hoards { Hollow }
+import ./layout
+import ./ring { Nut, NutId, Ring }
+import ./wheel { Hue }
+
+// A nut that's `migrating` sets off when its `delay` is over, so that a handover makes a
+// procession.
+pub type Stage = migrating(delay: F32) | hoarded
+
+pub data Berth { burrow: Hue, hollow: Hollow }
+
+// `height` is how far it is above the ground. `shine` is 1 while it's on the move, and then fades.
+pub data Body { hue: Hue, at: Vec2, stage: Stage, berth: Berth?, height: F32 = 0, shine: F32 = 0 }
+
+pub type Nuts { pub readonly bodies: Map<NutId, Body> = Map() }
+
+const hop_speed: F32 = 42
+const lane_radius: F32 = 110
+
+pub fn Nuts.new() -> Nuts { Nuts {} }
+
+// Puts a nut straight into its hoard.
+pub fn Nuts.stock(edit self, id: NutId, nut: Nut) {
+  berth = @berth_for(nut)
+  @bodies[id] = Body { hue: nut.hue, at: hoards.position(berth.hollow), stage: :hoarded, berth }
+}
+
+pub fn Nuts.step(edit self, ring: Ring, seconds: F32) {
+  @hand_over(ring)
+  for _, edit body in @bodies { body.step(seconds) }
+}
+
+fn Nuts.berth_for(self, nut: Nut) -> Berth {
+  taken = Set.of(@bodies.filter_map((_, body) => body.berth?.hollow))
+  Berth { burrow: nut.keeper, hollow: hoards.hollow_for(nut, taken) }
+}
+
+// Sends on each nut that's in the hoard of someone who's no longer its keeper.
+fn Nuts.hand_over(edit self, ring: Ring) {
+  var leaving = List<NutId>()
+  for id, edit body in @bodies {
+    if body.berth is some(berth) and berth.burrow != ring.nuts[id].keeper {
+      body.berth = none
+      leaving.push(id)
+    }
+  }
+
+  interval = min(0.16, 4 / F32(leaving.size + 1))
+  for turn, id in leaving {
+    @bodies[id].berth = @berth_for(ring.nuts[id])
+    @bodies[id].stage = :migrating(0.6 + F32(turn) * interval)
+  }
+}
+
+fn Body.step(edit self, seconds: F32) {
+  @shine = saturate(@shine + (if @stage is :hoarded { -seconds } else { seconds * 3 }))
+  @height = max(@height - seconds * 20, 0)
+  match @stage {
+    :migrating(delay) if delay > 0 => @stage = :migrating(delay - seconds)
+    :migrating(_) => @hop(seconds)
+    :hoarded => {}
+  }
+}
+
+// It keeps to a lane between the burrows and the hoards, until it's nearly there.
+fn Body.hop(edit self, seconds: F32) {
+  goal = hoards.position(@berth?.hollow else panic("a migrating nut has a berth"))
+  degrees = layout.degrees_at(@at)
+  turn = modulo(layout.degrees_at(goal) - degrees + 180, 360) - 180
+  toward = if turn.abs() < 7 {
+    goal
+  } else {
+    layout.place(degrees + turn.clamp(-5, 5), lane_radius)
+  }
+
+  @at += (toward - @at).normalize_or_zero() * (hop_speed * seconds)
+  @height = sin((goal - @at).length() / 11 * pi).abs() * 3.5
+  if (goal - @at).length() <= hop_speed * seconds { (@at, @stage) = (goal, :hoarded) }
+}

@@ -1,7 +1,7 @@
 import shading { vec2 }
 import test_tabs { open_tab, wait }
 import ./layout { door, place }
-import ./looking { look, look_around, open_clearing }
+import ./looking { look, look_across, look_around, open_clearing }
 
 with test_tabs
 
@@ -38,6 +38,15 @@ test "nuts are hoarded in their own colors behind the burrows, with bare ground 
   expect look_around(tab, place(10, 124)).any(seen => seen.is_red())
   expect look_around(tab, place(222, 124)).any(seen => seen.is_blue())
   expect look_around(tab, place(240, 124)).all(seen => seen.brightness() < 110)
+}
+
+test "a faint thread follows each shortcut" {
+  set_time_limit(3m)
+  tab = open_clearing()
+
+  // A quarter of the way around from 12 is 102, whose keeper is at 118.
+  on_thread = door(12).mix(door(118), 0.2)
+  expect look_across(tab, on_thread).any(seen => seen.r > look(tab, on_thread + vec2(3, 0)).r + 30)
 }
 
 test "leaves stand out from the dark floor of the forest" {

@@ -23,6 +23,10 @@ pub fn degrees_at(point: Vec2) -> F32 { modulo(point.x.atan2(-point.y) / tau * 3
 
 pub fn hue_at(point: Vec2) -> Hue { degrees_at(point).round().to_int_clamped(0, 360) % 360 }
 
+// The turn from one angle to another by the shorter way, which is positive if it's clockwise.
+pub fn shortest_turn(from: F32, to: F32) -> F32 { modulo(to - from + 180, 360) - 180 }
+
+expect shortest_turn(350, 10).round() == 20 and shortest_turn(10, 350).round() == -20
 expect (door(0) - vec2(0, -100)).length() < 0.01 and (door(90) - vec2(100, 0)).length() < 0.01
 
 test "a door is at its own hue" (hue: Hue) { expect hue_at(door(hue)) == hue }

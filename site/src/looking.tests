@@ -47,3 +47,8 @@ pub fn look(tab: BrowserTab, at: Vec2) -> Seen {
 pub fn look_around(tab: BrowserTab, at: Vec2) -> List<Seen> {
   [vec2(0, 0), vec2(-2, 0), vec2(2, 0), vec2(0, -2), vec2(0, 2)].map(step => look(tab, at + step))
 }
+
+// Looks at three pixels in a row, so as not to miss a thin line.
+pub fn look_across(tab: BrowserTab, at: Vec2) -> List<Seen> {
+  [vec2(-0.5, 0), vec2(0, 0), vec2(0.5, 0)].map(step => look(tab, at + step))
+}

@@ -1,6 +1,6 @@
 // The nuts as they're seen. When the ledger gives one a new keeper, it hops along to that hoard.
 import math { pi }
-import shading { Vec2, modulo, saturate, sin }
+import shading { Vec2, saturate, sin }
 import ./hoards { Hollow }
 import ./layout
 import ./ring { Nut, NutId, Ring }
@@ -69,7 +69,7 @@ fn Body.step(edit self, seconds: F32) {
 fn Body.hop(edit self, seconds: F32) {
   goal = hoards.position(@berth?.hollow else panic("a migrating nut has a berth"))
   degrees = layout.degrees_at(@at)
-  turn = modulo(layout.degrees_at(goal) - degrees + 180, 360) - 180
+  turn = layout.shortest_turn(degrees, layout.degrees_at(goal))
   toward = if turn.abs() < 7 {
     goal
   } else {

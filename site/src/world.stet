@@ -3,6 +3,7 @@ import ./mounds { Mounds }
 import ./nuts { Nuts }
 import ./ring { Ring }
 import ./shortcuts { Reach }
+import ./threads { Threads }
 import ./wheel { Hue }
 
 pub const step_seconds: F32 = 1.0 / 60.0
@@ -11,6 +12,7 @@ pub type World {
   pub readonly ring: Ring,
   pub readonly mounds: Mounds,
   pub readonly nuts: Nuts,
+  pub readonly threads: Threads,
   pub readonly time: F64 = 0.0,
 }
 
@@ -31,7 +33,7 @@ pub fn World.new(burrows: [Hue], stock: [Hue]) -> World {
     nuts.stock(id, ring.nuts[id])
   }
 
-  World { ring, mounds: Mounds(), nuts }
+  World { ring, mounds: Mounds(), nuts, threads: Threads() }
 }
 
 pub fn World.dig(edit self, hue: Hue) { _ = @ring.dig(hue) }
@@ -41,5 +43,6 @@ pub fn World.retire(edit self, burrow: Hue) { _ = @ring.retire(burrow) }
 pub fn World.step(edit self) {
   @time += step_seconds
   @mounds.step(@ring, step_seconds)
+  @threads.step(@ring, step_seconds)
   @nuts.step(@ring, step_seconds)
 }

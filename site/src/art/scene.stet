@@ -3,17 +3,18 @@ import browser
 import gpu
 import graphics { Frame, RenderPass, Texture }
 import shading { Camera2d, transparent }
-import ../colors { color_of }
 import ../layout
 import ../world { World }
 import ./agouti
-import ./arcs { Ribbon }
+import ./arcs
+import ./beams
 import ./burrow
 import ./cast
 import ./film
 import ./forest
 import ./ground
 import ./lamps { Lamp }
+import ./lights
 import ./nut
 import ./paint { Instant }
 import ./wreath
@@ -42,7 +43,8 @@ pub fn Scenery.draw(self, canvas: HTMLCanvasElement, world: World) {
     pass.camera = camera
     ground.draw(edit pass, @grass, now)
     pass.fill_with_alpha(:multiply, pixel => pixel.sample(light, pixel.uv))
-    arcs.draw(edit pass, ribbons(world), now)
+    arcs.draw(edit pass, lights.ribbons(world), now)
+    beams.draw(edit pass, lights.shortcuts(world), now)
     wreath.draw(edit pass, @wreath, now)
     burrow.draw(edit pass, world.mounds.all, now)
     nut.draw(edit pass, world.nuts.bodies.filter((_, body) => body.stage is :hoarded), now)
@@ -60,23 +62,7 @@ fn gather_light(edit frame: Frame, world: World, camera: Camera2d, now: Instant)
   frame.render_to_texture(frame.width / 4 + 1, frame.height / 4 + 1, transparent, (edit pass) => {
     pass.camera = camera
     pass.fill(pixel => ground.moonlight(pixel.position_2d(), now.time))
-    lamps.draw_pools(edit pass, lit_lamps(world))
+    lamps.draw_pools(edit pass, lights.doorways(world))
     lamps.draw_pools(edit pass, forest.fireflies(now.time).map(fly => Lamp { ..fly, radius: 26 }))
-  })
-}
-
-fn lit_lamps(world: World) -> List<Lamp> {
-  world.mounds.all.map(mound => Lamp {
-    at: layout.door(mound.hue),
-    radius: 46,
-    color: (color_of(F32(mound.hue)) + 0.15) * (mound.height * (2.2 + mound.bustle * 3)),
-  })
-}
-
-fn ribbons(world: World) -> List<Ribbon> {
-  world.mounds.all.map(mound => Ribbon {
-    end: F32(mound.hue),
-    size: mound.arc,
-    color: color_of(F32(mound.hue)),
   })
 }

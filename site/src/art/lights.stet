@@ -1,0 +1,47 @@
+// Turns what's happening in the world into lamps, ribbons and beams.
+import shading { mix, rgb, white }
+import ../colors { color_of }
+import ../layout
+import ../threads { Thread }
+import ../world { World }
+import ./arcs { Ribbon }
+import ./beams { Beam }
+import ./lamps { Lamp }
+
+pub fn doorways(world: World) -> List<Lamp> {
+  world.mounds.all.map(mound => Lamp {
+    at: layout.door(mound.hue),
+    radius: 46,
+    color: (color_of(F32(mound.hue)) + 0.15) * (mound.height * (2.2 + mound.bustle * 3)),
+  })
+}
+
+pub fn ribbons(world: World) -> List<Ribbon> {
+  world.mounds.all.map(mound => Ribbon {
+    end: F32(mound.hue),
+    size: mound.arc,
+    color: color_of(F32(mound.hue)),
+  })
+}
+
+pub fn shortcuts(world: World) -> List<Beam> { world.threads.all.map(shortcut) }
+
+// A sound shortcut is a faint line in its keeper's color. The others are drained of it, and frayed.
+fn shortcut(thread: Thread) -> Beam {
+  beam = Beam {
+    from: layout.door(thread.burrow),
+    to: layout.place(thread.end, layout.ring_radius),
+    color: color_of(F32(thread.burrow)).mix(white, thread.gleam * 0.3) * thread.presence,
+    radius: mix(0.17, 0.4, thread.gleam),
+    at_start: mix(0.24, 1.4, thread.gleam),
+    at_end: mix(0.04, 1.4, thread.gleam),
+    bead: 0.6,
+  }
+
+  frayed = Beam { ..beam, radius: 0.3, at_start: 0.4, at_end: 0.4, bead: 0 }
+  match thread.condition {
+    :sound => beam
+    :outdated => Beam { ..frayed, color: rgb(0.8, 0.85, 0.9) * thread.presence, fray: 0.5 }
+    :broken => Beam { ..frayed, color: rgb(2, 0.3, 0.15) * thread.presence, fray: 0.65 }
+  }
+}

@@ -1,0 +1,62 @@
+// The shortcuts as they're seen: threads across the clearing, which swing over when they're
+// repaired.
+import shading { saturate }
+import ./layout
+import ./ring { Ring }
+import ./shortcuts { Reach }
+import ./wheel { Hue }
+
+// An outdated shortcut leads to an open burrow, but not to the right one. A broken one leads to a
+// burrow that has retired.
+pub type Condition = sound | outdated | broken
+
+// `end` is in degrees. `gleam` is 1 while the thread swings, and then fades.
+pub data Thread {
+  burrow: Hue,
+  reach: Reach,
+  end: F32,
+  condition: Condition = :sound,
+  gleam: F32 = 0,
+  presence: F32 = 0,
+}
+
+pub type Threads { pub readonly all: List<Thread> = [] }
+
+pub fn Threads.new() -> Threads { Threads {} }
+
+pub fn Threads.step(edit self, ring: Ring, seconds: F32) {
+  for burrow, known in ring.burrows {
+    if @all.any(thread => thread.burrow == burrow) { continue }
+    for reach in Reach.all {
+      @all.push(Thread { burrow, reach, end: F32(known.end(reach)) })
+    }
+  }
+
+  for edit thread in @all { thread.step(ring, seconds) }
+
+  @all.retain(thread => thread.presence > 0)
+}
+
+pub fn condition_of(ring: Ring, burrow: Hue, reach: Reach) -> Condition {
+  end = ring.burrows[burrow].end(reach)
+  if end == ring.right_end(burrow, reach) {
+    :sound
+  } else if ring.burrows.has(end) {
+    :outdated
+  } else {
+    :broken
+  }
+}
+
+fn Thread.step(edit self, ring: Ring, seconds: F32) {
+  known = ring.burrows.get(@burrow) else {
+    @presence -= seconds
+    return
+  }
+
+  turn = layout.shortest_turn(@end, F32(known.end(@reach)))
+  @end += turn * seconds * 4
+  @gleam = saturate(@gleam + (if turn.abs() > 1 { seconds * 6 } else { seconds * -0.7 }))
+  @presence = saturate(@presence + seconds)
+  @condition = condition_of(ring, @burrow, @reach)
+}

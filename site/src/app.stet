@@ -31,19 +31,36 @@ task play {
     session.advance(F32(now - last_frame) / 1000)
     last_frame = now
     graphics.resize_to_display(canvas)
-    scenery.draw(canvas, session.world)
+    scenery.draw(canvas, session.world, session.intent)
   }
 }
 
 view Page() {
-  <main>
+  <main class="dark">
     <canvas
       role="img"
       aria-label="A moonlit clearing, where agoutis keep nuts in burrows around a color wheel."
       on.mount={@screen = element}
+      on.pointerdown={session.point(event)}
+      on.pointermove={session.point(event)}
+      on.pointerup={session.release(event)}
+      on.pointercancel={session.leave()}
+      on.pointerleave={session.leave()}
     ></canvas>
+    <Hint/>
     if @has_gpu == false {
       <p role="alert">"This page needs a browser that has WebGPU."</p>
     }
   </main>
+}
+
+// The hint sits halfway to the middle, where it doesn't hide what it's about.
+view Hint() {
+  live hint = session.intent.hint(session.world.ring)
+
+  if @hint is some(hint) and session.pointer is some(pointer) {
+    <p class="hint" style.left="{25 + pointer.uv.x * 50}%" style.top="{25 + pointer.uv.y * 50}%">
+      {hint}
+    </p>
+  }
 }

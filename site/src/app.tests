@@ -1,7 +1,7 @@
 import shading { vec2 }
-import test_tabs { open_tab, wait }
+import test_tabs { css, open_tab, wait }
 import ./layout { door, place }
-import ./looking { look, look_across, look_around, open_clearing }
+import ./looking { click_at, look, look_across, look_around, open_clearing, point_at, watch }
 
 with test_tabs
 
@@ -54,6 +54,28 @@ test "leaves stand out from the dark floor of the forest" {
   tab = open_clearing()
   greens = List.filled_by(12, k => look(tab, vec2(165 + F32(k) * 2, 8)).g)
   expect greens.any(green => green > 75) and greens.any(green => green < 45)
+}
+
+test "digging makes a burrow and a hoard, where the hint said that it would" {
+  set_time_limit(3m)
+  tab = open_clearing()
+  point_at(tab, door(242))
+  expect tab.texts(css(".hint")) == ["Dig here, and take 8 nuts from Indigo"]
+
+  click_at(tab, door(242))
+  watch(tab, 5s)
+  expect look(tab, door(242) + vec2(-2, -10.5)).is_fur()
+  expect look_around(tab, place(242, 124)).any(seen => seen.is_blue())
+}
+
+test "retiring a burrow leaves a dark ruin with no keeper, and no nuts behind it" {
+  set_time_limit(3m)
+  tab = open_clearing()
+  click_at(tab, door(222))
+  watch(tab, 5s)
+  expect not look(tab, door(222) + vec2(-2, -10.5)).is_fur()
+  expect not look(tab, door(222) + vec2(0, 3)).is_blue()
+  expect look_around(tab, place(222, 124)).all(seen => seen.brightness() < 110)
 }
 
 test "a browser without a GPU is told so" {

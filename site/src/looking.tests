@@ -27,6 +27,18 @@ pub fn watch(tab: BrowserTab, time: Duration) {
 
 fn on_screen(at: Vec2) -> Vec2 { vec2(F32(window_width), F32(window_height)) / 2 + at * 2 }
 
+pub fn point_at(tab: BrowserTab, at: Vec2) {
+  tab.point_at(css("canvas"), F64(on_screen(at).x), F64(on_screen(at).y))
+}
+
+// Clicks there, and then moves the pointer out of the way.
+pub fn click_at(tab: BrowserTab, at: Vec2) {
+  point_at(tab, at)
+  tab.pointer_down()
+  tab.pointer_up()
+  point_at(tab, vec2(0, -145))
+}
+
 // Each channel runs from 0 to 255.
 pub data Seen { r: Int, g: Int, b: Int }
 

@@ -37,6 +37,10 @@ pub fn Mounds.stir(edit self, hue: Hue) {
   }
 }
 
+pub fn Mound.is_changing(self) -> Bool {
+  if @is_open { @height < 1 } else { @height > 0 }
+}
+
 fn Mound.step(edit self, ring: Ring, seconds: F32) {
   @is_open = ring.burrows.has(@hue)
   @height = saturate(@height + (if @is_open { seconds } else { -seconds }) * 1.2)

@@ -63,6 +63,12 @@ pub fn Ring.arc_of(self, burrow: Hue) -> Arc {
   Arc { after, end: burrow }
 }
 
+pub fn Ring.count_in(self, arc: Arc) -> Int { @nuts.count((_, nut) => arc.has(nut.hue)) }
+
+pub fn Ring.nearest_burrow(self, hue: Hue) -> Hue {
+  @burrows.keys().min_by(burrow => apart(burrow, hue)) else panic("a ring has a burrow")
+}
+
 pub fn Ring.has_room_at(self, hue: Hue) -> Bool {
   @burrows.keys().all(burrow => apart(burrow, hue) >= elbow_room)
 }

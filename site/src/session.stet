@@ -1,4 +1,7 @@
-// The world that this page shows. It's kept here, so that it outlasts the GPU.
+// The world that this page shows, and the viewer's hand in it. It's kept here, to outlast the GPU.
+import shading { Vec2, vec2 }
+import ./layout
+import ./touch { Intent }
 import ./wheel { Hue }
 import ./world { World, step_seconds }
 
@@ -7,8 +10,18 @@ const first_burrows: List<Hue> = [12, 48, 70, 118, 150, 196, 222, 262, 305, 334]
 // Steps of 137 degrees spread colors evenly around the wheel.
 const first_nuts: List<Hue> = List.filled_by(150, k => k * 137 % 360)
 
+// `uv` runs from (0, 0) to (1, 1) across the window, and `at` is the same place in the clearing.
+pub data Pointer { uv: Vec2, at: Vec2 }
+
 pub var world = World(first_burrows, first_nuts)
+pub var pointer: Pointer? = none
 var unspent_seconds: F32 = step_seconds / 4
+
+pub live intent: Intent = if @pointer is some(seen) {
+  touch.intent_at(@world, seen.at)
+} else {
+  :nothing
+}
 
 // Steps are all the same length, whatever the frame rate. A hidden tab gets no frames, so the gap
 // is limited.
@@ -19,3 +32,19 @@ pub fn advance(seconds: F32) {
     @unspent_seconds -= step_seconds
   }
 }
+
+pub fn point(event: PointerEvent) {
+  size = vec2(F32(max(event.width, 1.0)), F32(max(event.height, 1.0)))
+  uv = vec2(F32(event.x), F32(event.y)) / size
+  camera = layout.camera(size.x / size.y)
+  @pointer = Pointer { uv, at: camera.top_left + uv * camera.size }
+}
+
+// A touch acts when it's let go, so a finger can rest on something to see what would happen.
+pub fn release(event: PointerEvent) {
+  point(event)
+  if event.button == 0 { @intent.carry_out(edit @world) }
+  if event.touch { leave() }
+}
+
+pub fn leave() { @pointer = none }

@@ -2,7 +2,9 @@
 import shading { mix, rgb, white }
 import ../colors { color_of }
 import ../layout
+import ../mounds { Mound }
 import ../threads { Thread }
+import ../wheel { Arc }
 import ../world { World }
 import ./arcs { Ribbon }
 import ./beams { Beam }
@@ -16,18 +18,17 @@ pub fn doorways(world: World) -> List<Lamp> {
   })
 }
 
-pub fn ribbons(world: World) -> List<Ribbon> {
-  world.mounds.all.map(mound => Ribbon {
+pub fn ribbons(mounds: [Mound], chosen: Arc?) -> List<Ribbon> {
+  mounds.map(mound => Ribbon {
     end: F32(mound.hue),
     size: mound.arc,
     color: color_of(F32(mound.hue)),
+    emphasis: if chosen?.end == mound.hue { 1 } else { 0 },
   })
 }
 
-pub fn shortcuts(world: World) -> List<Beam> { world.threads.all.map(shortcut) }
-
 // A sound shortcut is a faint line in its keeper's color. The others are drained of it, and frayed.
-fn shortcut(thread: Thread) -> Beam {
+pub fn shortcut(thread: Thread) -> Beam {
   beam = Beam {
     from: layout.door(thread.burrow),
     to: layout.place(thread.end, layout.ring_radius),

@@ -4,6 +4,7 @@ import gpu
 import graphics { Frame, RenderPass, Texture }
 import shading { Camera2d, transparent }
 import ../layout
+import ../touch { Intent }
 import ../world { World }
 import ./agouti
 import ./arcs
@@ -17,6 +18,7 @@ import ./lamps { Lamp }
 import ./lights
 import ./nut
 import ./paint { Instant }
+import ./preview
 import ./wreath
 
 // The things that never change, which stay on the GPU.
@@ -34,7 +36,7 @@ pub fn Scenery.new() -> Scenery {
   }
 }
 
-pub fn Scenery.draw(self, canvas: HTMLCanvasElement, world: World) {
+pub fn Scenery.draw(self, canvas: HTMLCanvasElement, world: World, intent: Intent) {
   var frame = Frame.new(canvas)
   camera = layout.camera(F32(frame.width) / F32(frame.height))
   now = Instant { time: F32(world.time), pixel: camera.size.y / F32(frame.height) }
@@ -43,18 +45,29 @@ pub fn Scenery.draw(self, canvas: HTMLCanvasElement, world: World) {
     pass.camera = camera
     ground.draw(edit pass, @grass, now)
     pass.fill_with_alpha(:multiply, pixel => pixel.sample(light, pixel.uv))
-    arcs.draw(edit pass, lights.ribbons(world), now)
-    beams.draw(edit pass, lights.shortcuts(world), now)
-    wreath.draw(edit pass, @wreath, now)
-    burrow.draw(edit pass, world.mounds.all, now)
-    nut.draw(edit pass, world.nuts.bodies.filter((_, body) => body.stage is :hoarded), now)
-    agouti.draw(edit pass, cast.agoutis(world), now)
-    nut.draw(edit pass, world.nuts.bodies.filter((_, body) => body.stage is not :hoarded), now)
     forest.draw(edit pass, @fronds, light, now)
+    @draw_ring(edit pass, world, intent, now)
+    draw_inhabitants(edit pass, world, intent, now)
     lamps.draw_sparks(edit pass, forest.fireflies(now.time))
   })
 
   film.develop(frame, scene)
+}
+
+fn Scenery.draw_ring(self, edit pass: RenderPass, world: World, intent: Intent, now: Instant) {
+  mounds = preview.mounds(world, intent)
+  arcs.draw(edit pass, lights.ribbons(mounds, intent.arc(world.ring)), now)
+  wreath.draw(edit pass, @wreath, now)
+  beams.draw(edit pass, preview.threads(world, intent).map(lights.shortcut), now)
+  burrow.draw(edit pass, mounds, now)
+}
+
+// Hoards lie behind the agoutis, and a nut that's on the move passes in front of them.
+fn draw_inhabitants(edit pass: RenderPass, world: World, intent: Intent, now: Instant) {
+  nuts = preview.nuts(world, intent)
+  nut.draw(edit pass, nuts.filter((_, body) => body.stage is :hoarded), now)
+  agouti.draw(edit pass, cast.agoutis(world), now)
+  nut.draw(edit pass, nuts.filter((_, body) => body.stage is not :hoarded), now)
 }
 
 // All the light that falls on the ground. It's soft, so a small picture will do.

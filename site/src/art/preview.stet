@@ -1,0 +1,36 @@
+// Shows what a touch would do, by lighting up whatever it would change.
+import shading { sin }
+import ../mounds { Mound }
+import ../nuts { Body }
+import ../ring { NutId }
+import ../threads { Thread }
+import ../touch { Intent }
+import ../world { World }
+
+// The mounds, with a ghost of the one that would be dug.
+pub fn mounds(world: World, intent: Intent) -> List<Mound> {
+  :dig(hue) = intent else return world.mounds.all
+  world.mounds.all
+    + [Mound { hue, height: 1, presence: 0.7, arc: F32(world.ring.arc_of(hue).size()) }]
+}
+
+// The nuts, with those that would migrate fidgeting to be off.
+pub fn nuts(world: World, intent: Intent) -> Map<NutId, Body> {
+  var bodies = world.nuts.bodies
+  arc = intent.arc(world.ring) else return bodies
+  for id, edit body in bodies {
+    if arc.has(body.hue) and body.stage is :hoarded {
+      body.shine = 0.8
+      body.height = max(sin(F32(world.time) * 7 + F32(id % 100)), 0) * 1.2
+    }
+  }
+
+  bodies
+}
+
+// The threads, with those of the keeper under the pointer gleaming.
+pub fn threads(world: World, intent: Intent) -> List<Thread> {
+  world.threads.all.map(thread => {
+    if intent == :retire(thread.burrow) { Thread { ..thread, gleam: 0.7 } } else { thread }
+  })
+}

@@ -1,0 +1,73 @@
+// What a touch means. There are no tools to choose among, since it depends on what's touched.
+import shading { Vec2, vec2 }
+import ./layout { ring_radius }
+import ./names { name_of }
+import ./ring { Ring }
+import ./wheel { Arc, Hue }
+import ./world { World }
+
+pub type Intent = dig(Hue) | retire(Hue) | crowded | last_burrow | nothing
+
+pub fn intent_at(world: World, point: Vec2) -> Intent {
+  // A mound that's still rising or falling is left alone, so a double click doesn't undo itself.
+  if world.mounds.all.any(mound => is_on_mound(point, mound.hue) and mound.is_changing()) {
+    return :nothing
+  }
+
+  burrow = world.ring.nearest_burrow(layout.hue_at(point))
+  if is_on_mound(point, burrow) {
+    return if world.ring.burrows.size > 1 { :retire(burrow) } else { :last_burrow }
+  }
+
+  if (point.length() - ring_radius).abs() < 12 {
+    hue = room_near(world.ring, layout.hue_at(point)) else return :crowded
+    return :dig(hue)
+  }
+
+  :nothing
+}
+
+// The keeper who sits on top counts as part of the mound.
+fn is_on_mound(point: Vec2, burrow: Hue) -> Bool {
+  ((point - layout.door(burrow) + vec2(0, 6)) / vec2(11, 14)).length() < 1
+}
+
+// A touch that's a little too near a neighbor digs at the nearest place that has room.
+fn room_near(ring: Ring, hue: Hue) -> Hue? {
+  for nudge in 0..=8 {
+    for spot in [wheel.turned(hue, nudge), wheel.turned(hue, (360 - nudge) % 360)] {
+      if ring.has_room_at(spot) { return spot }
+    }
+  }
+
+  none
+}
+
+pub fn Intent.carry_out(self, edit world: World) {
+  match self {
+    :dig(hue) => world.dig(hue)
+    :retire(burrow) => world.retire(burrow)
+    :crowded | :last_burrow | :nothing => {}
+  }
+}
+
+// The arc that would change hands.
+pub fn Intent.arc(self, ring: Ring) -> Arc? {
+  match self {
+    :dig(hue) | :retire(hue) => ring.arc_of(hue)
+    else => none
+  }
+}
+
+// Says what would happen, before the viewer commits to it.
+pub fn Intent.hint(self, ring: Ring) -> Text? {
+  moving = (@arc(ring).map(arc => ring.count_in(arc)) else 0).with_noun("nut", "nuts")
+  match self {
+    :dig(hue) => "Dig here, and take {moving} from {name_of(ring.keeper_of(hue))}"
+    :retire(burrow) =>
+      "Retire {name_of(burrow)}, and hand {moving} to {name_of(ring.next_door(burrow))}"
+    :crowded => "There's no room to dig here"
+    :last_burrow => "The last keeper has to stay"
+    :nothing => none
+  }
+}

@@ -1,0 +1,36 @@
+import ./layout { door, place }
+
+fn settled(burrows: [Hue], stock: [Hue]) -> World {
+  var world = World(burrows, stock)
+  for _ in 0..60 { world.step() }
+  world
+}
+
+test "the ring is for digging, and a burrow for retiring" {
+  world = settled([0, 90, 115], [10, 45, 46, 300])
+  expect intent_at(world, place(45, 105)) == :dig(45)
+  expect intent_at(world, door(90)) == :retire(90)
+  expect intent_at(world, door(0) - vec2(0, 16)) == :retire(0)
+  expect Intent.dig(45).hint(world.ring) == "Dig here, and take 2 nuts from Lime"
+  expect Intent.retire(0).hint(world.ring) == "Retire Poppy, and hand 1 nut to Lime"
+}
+
+test "a touch beside a burrow digs a little further off, if there's room" {
+  world = settled([0, 90, 115], [])
+  expect intent_at(world, door(10)) == :dig(15) and intent_at(world, door(350)) == :dig(345)
+  expect intent_at(world, door(100)) == :crowded
+}
+
+test "the last burrow can't be retired" {
+  expect intent_at(settled([30], []), door(30)) == :last_burrow
+}
+
+test "a double click digs or retires just once" {
+  var world = settled([0, 90], [])
+  for point in [door(200), door(200), door(90), door(90)] {
+    intent_at(world, point).carry_out(edit world)
+    for _ in 0..10 { world.step() }
+  }
+
+  expect world.ring.burrows.keys().sorted() == [0, 200]
+}

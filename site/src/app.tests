@@ -1,7 +1,9 @@
 import shading { vec2 }
 import test_tabs { css, open_tab, wait }
 import ./layout { door, place }
-import ./looking { click_at, look, look_across, look_around, open_clearing, point_at, watch }
+import ./looking {
+  click_at, look, look_across, look_along, look_around, open_clearing, point_at, watch,
+}
 
 with test_tabs
 
@@ -76,6 +78,18 @@ test "retiring a burrow leaves a dark ruin with no keeper, and no nuts behind it
   expect not look(tab, door(222) + vec2(-2, -10.5)).is_fur()
   expect not look(tab, door(222) + vec2(0, 3)).is_blue()
   expect look_around(tab, place(222, 124)).all(seen => seen.brightness() < 110)
+}
+
+test "a shortcut to a ruin is dashed in red, until it's repaired" {
+  set_time_limit(3m)
+  tab = open_clearing()
+  click_at(tab, door(222))
+  watch(tab, 1s)
+  dashes = look_along(tab, door(118), door(222), 12)
+  expect dashes.any(seen => seen.is_red()) and not dashes.all(seen => seen.is_red())
+
+  watch(tab, 12s)
+  expect not look_along(tab, door(118), door(222), 12).any(seen => seen.is_red())
 }
 
 test "a browser without a GPU is told so" {

@@ -64,3 +64,9 @@ pub fn look_around(tab: BrowserTab, at: Vec2) -> List<Seen> {
 pub fn look_across(tab: BrowserTab, at: Vec2) -> List<Seen> {
   [vec2(-0.5, 0), vec2(0, 0), vec2(0.5, 0)].map(step => look(tab, at + step))
 }
+
+// Looks at places that are a pixel and a half apart, along part of the line between two others.
+pub fn look_along(tab: BrowserTab, from: Vec2, to: Vec2, count: Size) -> List<Seen> {
+  step = (to - from).normalize_or_zero() * 0.75
+  List.filled_by(count, k => look(tab, from.mix(to, 0.4) + step * F32(k)))
+}

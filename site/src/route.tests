@@ -61,3 +61,9 @@ test "on a settled ring, any color is at most six hops away" (
   way = stops(ring, start, target)
   expect way.size <= 6 and (way.last() else start) == ring.keeper_of(target)
 }
+
+test "a shortcut that ends short of next door can only lead to a ruin, so it isn't taken" {
+  var ring = settled([100, 190, 250])
+  expect ring.retire(190) and ring.burrows[100].quarter == 190
+  expect stops(ring, 100, 230) == [250]
+}

@@ -1,24 +1,33 @@
 // The whole clearing. The ring's ledger says what's true, and everything else catches up with it.
+import random
+import ./chords { Chord }
+import ./errands
 import ./mounds { Mounds }
 import ./nuts { Nuts }
 import ./ring { Ring }
+import ./runner { Runner }
 import ./shortcuts { Reach }
 import ./threads { Threads }
 import ./wheel { Hue }
 
 pub const step_seconds: F32 = 1.0 / 60.0
 
-pub type World {
-  pub readonly ring: Ring,
-  pub readonly mounds: Mounds,
-  pub readonly nuts: Nuts,
-  pub readonly threads: Threads,
-  pub readonly time: F64 = 0.0,
+// The next scout sets out when `scout_readiness` reaches 1.
+pub data World {
+  ring: Ring,
+  nuts: Nuts,
+  mounds: Mounds = Mounds(),
+  threads: Threads = Threads(),
+  runners: List<Runner> = [],
+  chords: List<Chord> = [],
+  scout_readiness: F32 = 0,
+  luck: random.Rng,
+  time: F64 = 0.0,
 }
 
 // A ring of these burrows, whose keepers all know the right shortcuts, and have hoarded nuts of the
 // colors in `stock`.
-pub fn World.new(burrows: [Hue], stock: [Hue]) -> World {
+pub fn World.new(burrows: [Hue], stock: [Hue], seed: Int = 1) -> World {
   require not burrows.is_empty()
 
   var ring = Ring(burrows[0])
@@ -33,7 +42,7 @@ pub fn World.new(burrows: [Hue], stock: [Hue]) -> World {
     nuts.stock(id, ring.nuts[id])
   }
 
-  World { ring, mounds: Mounds(), nuts, threads: Threads() }
+  World { ring, nuts, luck: random.new(seed) }
 }
 
 pub fn World.dig(edit self, hue: Hue) { _ = @ring.dig(hue) }
@@ -45,4 +54,6 @@ pub fn World.step(edit self) {
   @mounds.step(@ring, step_seconds)
   @threads.step(@ring, step_seconds)
   @nuts.step(@ring, step_seconds)
+  chords.fade(edit @chords, step_seconds)
+  errands.step(edit self, step_seconds)
 }

@@ -1,14 +1,16 @@
 // Which agoutis are in the picture, and how each is posed.
 import math { pi }
-import shading { noise, sin, smoothstep, vec2 }
+import shading { noise, sin, smoothstep, vec2, white }
 import ../colors { color_of }
 import ../layout
 import ../mounds { Mound }
+import ../runner { Runner }
 import ../world { World }
 import ./agouti { Agouti }
 
 pub fn agoutis(world: World) -> List<Agouti> {
-  world.mounds.all.filter(mound => mound.height > 0).map(mound => keeper(mound, F32(world.time)))
+  risen = world.mounds.all.filter(mound => mound.height > 0)
+  risen.map(mound => keeper(mound, F32(world.time))) + world.runners.map(running)
 }
 
 // A keeper sits on its mound and faces the clearing. It nibbles now and then, and hops when a
@@ -25,5 +27,22 @@ fn keeper(mound: Mound, time: F32) -> Agouti {
     sitting: 1,
     nod: nibbling * (1 + sin(time * 17) * 0.15) + sin(time * 1.1 + door.x) * 0.2 - 0.2,
     opacity: smoothstep(0.1, 0.6, mound.height),
+  }
+}
+
+// A runner wears the color that it's looking for, except that scouts wear white. It sits up in
+// surprise at a ruin.
+fn running(runner: Runner) -> Agouti {
+  is_puzzled = runner.leg is :retreat(_, _) and runner.pause > 0
+  Agouti {
+    at: runner.at + vec2(0, 4 - max(sin(runner.stride + 1), 0) * runner.pace * 1.6),
+    scarf: if runner.errand is :scout(_, _) { white } else { color_of(F32(runner.target)) },
+    size: if runner.errand is :scout(_, _) { 0.7 } else { 0.9 },
+    facing: if runner.heading.x < 0 { -1 } else { 1 },
+    tilt: runner.heading.y * runner.pace * 0.7,
+    stride: runner.stride,
+    pace: runner.pace,
+    sitting: if is_puzzled { (1 - runner.pace) * smoothstep(0, 0.15, runner.pause) } else { 0 },
+    opacity: runner.presence,
   }
 }

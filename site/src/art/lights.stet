@@ -1,5 +1,6 @@
 // Turns what's happening in the world into lamps, ribbons and beams.
 import shading { mix, rgb, white }
+import ../chords { Chord }
 import ../colors { color_of }
 import ../layout
 import ../mounds { Mound }
@@ -45,4 +46,12 @@ pub fn shortcut(thread: Thread) -> Beam {
     :outdated => Beam { ..frayed, color: rgb(0.8, 0.85, 0.9) * thread.presence, fray: 0.5 }
     :broken => Beam { ..frayed, color: rgb(2, 0.3, 0.15) * thread.presence, fray: 0.65 }
   }
+}
+
+pub fn runs(world: World) -> List<Beam> {
+  (world.chords + world.runners.filter_map(chords.behind)).map(run)
+}
+
+fn run(chord: Chord) -> Beam {
+  Beam { from: chord.from, to: chord.to, color: rgb(0.5, 0.6, 0.7) * chord.life, radius: 0.3 }
 }

@@ -59,6 +59,7 @@ fn Scenery.draw_ring(self, edit pass: RenderPass, world: World, intent: Intent, 
   arcs.draw(edit pass, lights.ribbons(mounds, intent.arc(world.ring)), now)
   wreath.draw(edit pass, @wreath, now)
   beams.draw(edit pass, preview.threads(world, intent).map(lights.shortcut), now)
+  beams.draw(edit pass, lights.runs(world), now)
   burrow.draw(edit pass, mounds, now)
 }
 

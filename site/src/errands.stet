@@ -1,0 +1,84 @@
+// What runners do: when they're sent out, and what happens at the end of each leg.
+import ./chords
+import ./route
+import ./runner { Runner }
+import ./wheel { Hue }
+import ./world { World }
+
+pub fn step(edit world: World, seconds: F32) {
+  send_scout(edit world, seconds)
+  var runners = replace(edit world.runners, [])
+  for edit runner in runners {
+    if runner.step(seconds) { arrive(edit world, edit runner) }
+  }
+
+  runners.retain(runner => not runner.is_gone())
+  world.runners = runners
+}
+
+// A scout looks for the keeper that a shortcut ought to lead to. Scouts set out one at a time, and
+// more often when there's more to repair.
+fn send_scout(edit world: World, seconds: F32) {
+  unchecked = world.threads.all.filter(thread => {
+    thread.condition != :sound
+      and world.ring.burrows.has(thread.burrow)
+      and not world.runners.any(runner => runner.errand == :scout(thread.burrow, thread.reach))
+  })
+
+  if unchecked.is_empty() { return }
+  world.scout_readiness += seconds * (0.2 + F32(unchecked.size) * 0.1)
+  if world.scout_readiness < 1 { return }
+
+  world.scout_readiness = 0
+  thread = unchecked[world.luck.below(unchecked.size)]
+  aim = thread.reach.aim_from(thread.burrow)
+  world.runners.push(Runner(:scout(thread.burrow, thread.reach), aim, thread.burrow))
+}
+
+fn arrive(edit world: World, edit runner: Runner) {
+  match runner.leg {
+    :approach(burrow) => ask_the_way(edit world, edit runner, burrow)
+    :hop(from, to) => end_hop(edit world, edit runner, from, to)
+    :retreat(dead_end, burrow) => {
+      world.ring.forget(burrow, dead_end)
+      ask_the_way(edit world, edit runner, burrow)
+    }
+    :done => {}
+  }
+}
+
+fn end_hop(edit world: World, edit runner: Runner, from: Hue, to: Hue) {
+  if chords.behind(runner) is some(chord) { world.chords.push(chord) }
+  if world.ring.burrows.has(to) {
+    ask_the_way(edit world, edit runner, to)
+  } else {
+    runner.head_for(:retreat(to, from), pause: 1)
+  }
+}
+
+fn ask_the_way(edit world: World, edit runner: Runner, burrow: Hue) {
+  // A burrow may retire while a runner is on its way, and then its heir is the one to ask.
+  if not world.ring.burrows.has(burrow) {
+    runner.head_for(:approach(world.ring.keeper_of(burrow)))
+    return
+  }
+
+  if runner.asked.last() != burrow {
+    runner.asked.push(burrow)
+    world.mounds.stir(burrow)
+  }
+
+  match route.next_stop(world.ring, burrow, runner.target) {
+    some(stop) => runner.head_for(:hop(burrow, stop))
+    none => meet_keeper(edit world, edit runner)
+  }
+}
+
+fn meet_keeper(edit world: World, edit runner: Runner) {
+  match runner.errand {
+    :scout(home, reach) => {
+      world.ring.repair(home, reach)
+      runner.head_for(:done)
+    }
+  }
+}

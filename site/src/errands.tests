@@ -1,0 +1,52 @@
+import ./runner { Leg }
+import ./shortcuts { Reach }
+import ./threads
+
+fn run_for(edit world: World, seconds: Int) {
+  for _ in 0..seconds * 60 { world.step() }
+}
+
+fn is_up_to_date(world: World) -> Bool {
+  world.ring.burrows.all((burrow, _) => {
+    Reach.all.all(reach => threads.condition_of(world.ring, burrow, reach) == :sound)
+  })
+}
+
+// Runs until a runner has finished, with no others sent out, and returns its legs.
+fn follow(edit world: World, take runner: Runner) -> List<Leg> {
+  var legs = List<Leg>()
+  while runner.leg is not :done {
+    if runner.step(1.0 / 60.0) {
+      arrive(edit world, edit runner)
+      legs.push(runner.leg)
+    }
+  }
+
+  legs
+}
+
+test "a runner who finds a ruin goes back, and the keeper stops using that shortcut" {
+  var world = World([0, 50, 100, 190, 250], [])
+  world.retire(190)
+  legs = follow(edit world, Runner(:scout(50, :half), 230, 0))
+  expect legs == [:hop(0, 190), :retreat(190, 0), :hop(0, 100), :hop(100, 250), :done]
+  expect world.ring.burrows[0].half == 50
+}
+
+test "a runner whose burrow retires carries on from its heir" {
+  var world = World([0, 50, 100], [])
+  world.retire(0)
+  expect follow(edit world, Runner(:scout(50, :eighth), 95, 0))
+    == [:approach(50), :hop(50, 100), :done]
+}
+
+test "scouts teach a newcomer its shortcuts, and the others theirs to it" {
+  var world = World([0, 50, 100, 250], [])
+  world.dig(190)
+  run_for(edit world, 1)
+  expect not is_up_to_date(world)
+
+  run_for(edit world, 30)
+  expect is_up_to_date(world) and world.runners.is_empty() and world.chords.is_empty()
+  expect world.ring.burrows[0].half == 190 and world.ring.burrows[190].half == 50
+}

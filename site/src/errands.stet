@@ -1,19 +1,37 @@
 // What runners do: when they're sent out, and what happens at the end of each leg.
 import ./chords
+import ./ring { NutId }
 import ./route
 import ./runner { Runner }
 import ./wheel { Hue }
 import ./world { World }
 
+// When this many runners are out, fallen nuts wait their turn.
+const most_porters = 14
+
 pub fn step(edit world: World, seconds: F32) {
+  send_porter(edit world)
   send_scout(edit world, seconds)
   var runners = replace(edit world.runners, [])
   for edit runner in runners {
     if runner.step(seconds) { arrive(edit world, edit runner) }
+    if runner.load is some(nut) { world.nuts.carry(nut, runner.mouth()) }
   }
 
   runners.retain(runner => not runner.is_gone())
   world.runners = runners
+}
+
+// The nearest burrow sends someone to pick up a fallen nut, and take it to its keeper.
+fn send_porter(edit world: World) {
+  if world.runners.size >= most_porters { return }
+  for id, body in world.nuts.bodies {
+    if body.stage is not :lying or world.is_spoken_for(id) { continue }
+    var porter = Runner(:file(id), body.hue, world.burrow_near(body.at))
+    porter.head_for(:fetch(id, body.at), pause: world.chance())
+    world.runners.push(porter)
+    return
+  }
 }
 
 // A scout looks for the keeper that a shortcut ought to lead to. Scouts set out one at a time, and
@@ -43,8 +61,14 @@ fn arrive(edit world: World, edit runner: Runner) {
       world.ring.forget(burrow, dead_end)
       ask_the_way(edit world, edit runner, burrow)
     }
+    :fetch(nut, _) => pick_up(edit world, edit runner, nut)
     :done => {}
   }
+}
+
+fn pick_up(edit world: World, edit runner: Runner, nut: NutId) {
+  runner.load = nut
+  runner.head_for(:approach(world.burrow_near(runner.at)))
 }
 
 fn end_hop(edit world: World, edit runner: Runner, from: Hue, to: Hue) {
@@ -76,6 +100,11 @@ fn ask_the_way(edit world: World, edit runner: Runner, burrow: Hue) {
 
 fn meet_keeper(edit world: World, edit runner: Runner) {
   match runner.errand {
+    :file(nut) => {
+      runner.load = none
+      world.nuts.file(nut, world.ring.nuts[nut])
+      runner.head_for(:done)
+    }
     :scout(home, reach) => {
       world.ring.repair(home, reach)
       runner.head_for(:done)

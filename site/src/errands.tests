@@ -1,3 +1,4 @@
+import shading { vec2 }
 import ./runner { Leg }
 import ./shortcuts { Reach }
 import ./threads
@@ -49,4 +50,20 @@ test "scouts teach a newcomer its shortcuts, and the others theirs to it" {
   run_for(edit world, 30)
   expect is_up_to_date(world) and world.runners.is_empty() and world.chords.is_empty()
   expect world.ring.burrows[0].half == 190 and world.ring.burrows[190].half == 50
+}
+
+test "a fallen nut is carried to the nearest burrow, and then by shortcuts to its keeper" {
+  var world = World([0, 50, 100, 190, 250], [])
+  nut = world.ring.scatter(240)
+  world.nuts.toss(nut, 240, vec2(0, 0), vec2(5, -60))
+  var asked = List<Hue>()
+  for _ in 0..12 * 60 {
+    world.step()
+    porter = world.runners.first() else continue
+    asked = porter.asked
+    if porter.load == nut { expect (world.nuts.bodies[nut].at - porter.at).length() < 15 }
+  }
+
+  expect asked == [0, 190, 250] and world.runners.is_empty()
+  expect world.nuts.bodies[nut].stage == :hoarded and world.nuts.bodies[nut].berth?.burrow == 250
 }

@@ -1,19 +1,24 @@
 // The nuts as they're seen. When the ledger gives one a new keeper, it hops along to that hoard.
 import math { pi }
-import shading { Vec2, saturate, sin }
+import shading { Vec2, saturate, sin, vec2 }
 import ./hoards { Hollow }
 import ./layout
 import ./ring { Nut, NutId, Ring }
 import ./wheel { Hue }
 
-// A nut that's `migrating` sets off when its `delay` is over, so that a handover makes a
-// procession.
-pub type Stage = migrating(delay: F32) | hoarded
+// A nut's stages, in order. One that's `migrating` sets off when its `delay` is over, so that a
+// handover makes a procession.
+pub type Stage =
+  | falling(from: Vec2, to: Vec2, progress: F32)
+  | lying
+  | carried
+  | migrating(delay: F32)
+  | hoarded
 
 pub data Berth { burrow: Hue, hollow: Hollow }
 
 // `height` is how far it is above the ground. `shine` is 1 while it's on the move, and then fades.
-pub data Body { hue: Hue, at: Vec2, stage: Stage, berth: Berth?, height: F32 = 0, shine: F32 = 0 }
+pub data Body { hue: Hue, at: Vec2, stage: Stage, berth: Berth? = none, height: F32 = 0, shine: F32 = 0 }
 
 pub type Nuts { pub readonly bodies: Map<NutId, Body> = Map() }
 
@@ -26,6 +31,19 @@ pub fn Nuts.new() -> Nuts { Nuts {} }
 pub fn Nuts.stock(edit self, id: NutId, nut: Nut) {
   berth = @berth_for(nut)
   @bodies[id] = Body { hue: nut.hue, at: hoards.position(berth.hollow), stage: :hoarded, berth }
+}
+
+pub fn Nuts.toss(edit self, id: NutId, hue: Hue, from: Vec2, to: Vec2) {
+  @bodies[id] = Body { hue, at: from, stage: :falling(from, to, 0) }
+}
+
+pub fn Nuts.carry(edit self, id: NutId, at: Vec2) {
+  @bodies[id] = Body { ..@bodies[id], at: at + vec2(0, 4), height: 4, stage: :carried, berth: none }
+}
+
+// A nut that's been brought to its keeper's door hops the rest of the way.
+pub fn Nuts.file(edit self, id: NutId, nut: Nut) {
+  @bodies[id] = Body { ..@bodies[id], stage: :migrating(0), berth: @berth_for(nut) }
 }
 
 pub fn Nuts.step(edit self, ring: Ring, seconds: F32) {
@@ -57,12 +75,20 @@ fn Nuts.hand_over(edit self, ring: Ring) {
 
 fn Body.step(edit self, seconds: F32) {
   @shine = saturate(@shine + (if @stage is :hoarded { -seconds } else { seconds * 3 }))
-  @height = max(@height - seconds * 20, 0)
+  if @stage is not :carried { @height = max(@height - seconds * 20, 0) }
   match @stage {
+    :falling(from, to, progress) => @fall(from, to, progress + seconds / 1.3)
     :migrating(delay) if delay > 0 => @stage = :migrating(delay - seconds)
     :migrating(_) => @hop(seconds)
-    :hoarded => {}
+    :lying | :carried | :hoarded => {}
   }
+}
+
+// It flies in one high arc, and then bounces twice.
+fn Body.fall(edit self, from: Vec2, to: Vec2, progress: F32) {
+  @at = from.mix(to, 1 - (1 - progress).powi(2))
+  @height = sin((progress * 1.2 + progress.powi(3) * 1.8) * pi).abs() * (1 - progress).powi(2) * 42
+  @stage = if progress < 1 { :falling(from, to, progress) } else { :lying }
 }
 
 // It keeps to a lane between the burrows and the hoards, until it's nearly there.

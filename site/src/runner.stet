@@ -1,10 +1,11 @@
 // A runner, and how it moves. errands.stet decides where it goes next.
-import shading { Vec2, saturate }
+import shading { Vec2, direction, saturate, sin, vec2 }
 import ./layout
+import ./ring { NutId }
 import ./shortcuts { Reach }
 import ./wheel { Hue }
 
-pub type Errand = scout(burrow: Hue, reach: Reach)
+pub type Errand = file(NutId) | scout(burrow: Hue, reach: Reach)
 
 // One stretch of a run. Only a `hop` follows what a keeper knows. A `retreat` comes back from a hop
 // that ended at a ruin, and an `approach` is any other way of getting to a burrow.
@@ -12,6 +13,7 @@ pub type Leg =
   | approach(burrow: Hue)
   | hop(from: Hue, to: Hue)
   | retreat(dead_end: Hue, to: Hue)
+  | fetch(nut: NutId, at: Vec2)
   | done
 
 // `target` is the color whose keeper it's looking for, and `asked` has the keepers that it has met.
@@ -20,6 +22,7 @@ pub data Runner {
   errand: Errand,
   target: Hue,
   asked: List<Hue> = [],
+  load: NutId? = none,
   leg: Leg,
   at: Vec2,
   goal: Vec2,
@@ -41,6 +44,7 @@ pub fn Runner.head_for(edit self, leg: Leg, pause: F32 = 0.25) {
   (@leg, @pause) = (leg, pause)
   @goal = match leg {
     :approach(burrow) | :hop(_, burrow) | :retreat(_, burrow) => layout.door(burrow)
+    :fetch(_, at) => at
     :done => @at
   }
 }
@@ -67,3 +71,15 @@ pub fn Runner.step(edit self, seconds: F32) -> Bool {
 }
 
 pub fn Runner.is_gone(self) -> Bool { @leg is :done and @presence == 0 }
+
+// Where it holds a nut.
+pub fn Runner.mouth(self) -> Vec2 {
+  @feet() + vec2(9.5, -4).rotate(direction(@tilt())) * vec2(@facing(), 1)
+}
+
+pub fn Runner.feet(self) -> Vec2 { @at + vec2(0, 4 - max(sin(@stride + 1), 0) * @pace * 1.6) }
+
+pub fn Runner.facing(self) -> F32 { if @heading.x < 0 { -1 } else { 1 } }
+
+// How far its nose is lowered, in radians.
+pub fn Runner.tilt(self) -> F32 { @heading.y * @pace * 0.7 }

@@ -4,9 +4,11 @@ import ./layout { ring_radius }
 import ./names { name_of }
 import ./ring { Ring }
 import ./wheel { Arc, Hue }
-import ./world { World }
+import ./world { World, most_nuts }
 
-pub type Intent = dig(Hue) | retire(Hue) | crowded | last_burrow | nothing
+pub type Intent = dig(Hue) | retire(Hue) | scatter(Vec2) | crowded | full | last_burrow | nothing
+
+const handful = 6
 
 pub fn intent_at(world: World, point: Vec2) -> Intent {
   // A mound that's still rising or falling is left alone, so a double click doesn't undo itself.
@@ -24,7 +26,7 @@ pub fn intent_at(world: World, point: Vec2) -> Intent {
     return :dig(hue)
   }
 
-  :nothing
+  if world.ring.nuts.size < most_nuts { :scatter(point) } else { :full }
 }
 
 // The keeper who sits on top counts as part of the mound.
@@ -47,7 +49,8 @@ pub fn Intent.carry_out(self, edit world: World) {
   match self {
     :dig(hue) => world.dig(hue)
     :retire(burrow) => world.retire(burrow)
-    :crowded | :last_burrow | :nothing => {}
+    :scatter(point) => world.scatter(point, handful)
+    :crowded | :full | :last_burrow | :nothing => {}
   }
 }
 
@@ -68,6 +71,7 @@ pub fn Intent.hint(self, ring: Ring) -> Text? {
       "Retire {name_of(burrow)}, and hand {moving} to {name_of(ring.next_door(burrow))}"
     :crowded => "There's no room to dig here"
     :last_burrow => "The last keeper has to stay"
-    :nothing => none
+    :full => "The ring can't hold any more nuts"
+    :scatter(_) | :nothing => none
   }
 }

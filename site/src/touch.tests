@@ -34,3 +34,11 @@ test "a double click digs or retires just once" {
 
   expect world.ring.burrows.keys().sorted() == [0, 200]
 }
+
+test "a touch in the clearing scatters a handful, while there's room" {
+  var world = settled([0], List.filled(most_nuts - 8, 0))
+  intent_at(world, vec2(9, 9)).carry_out(edit world)
+  expect world.ring.nuts.size == most_nuts - 2
+  intent_at(world, vec2(9, 9)).carry_out(edit world)
+  expect world.ring.nuts.size == most_nuts and intent_at(world, vec2(9, 9)) == :full
+}

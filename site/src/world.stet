@@ -1,16 +1,24 @@
 // The whole clearing. The ring's ledger says what's true, and everything else catches up with it.
 import random
+import shading { Vec2 }
 import ./chords { Chord }
 import ./errands
+import ./hoards
+import ./layout
 import ./mounds { Mounds }
 import ./nuts { Nuts }
-import ./ring { Ring }
+import ./ring { NutId, Ring }
 import ./runner { Runner }
 import ./shortcuts { Reach }
 import ./threads { Threads }
 import ./wheel { Hue }
 
 pub const step_seconds: F32 = 1.0 / 60.0
+
+// The hoards have hollows for more than this, so a nut can always find one.
+pub const most_nuts = 400
+
+claim most_nuts < hoards.hollow_count
 
 // The next scout sets out when `scout_readiness` reaches 1.
 pub data World {
@@ -48,6 +56,26 @@ pub fn World.new(burrows: [Hue], stock: [Hue], seed: Int = 1) -> World {
 pub fn World.dig(edit self, hue: Hue) { _ = @ring.dig(hue) }
 
 pub fn World.retire(edit self, burrow: Hue) { _ = @ring.retire(burrow) }
+
+// Tosses nuts of any color into the clearing, or as many as the ring has room for.
+pub fn World.scatter(edit self, from: Vec2, count: Int) {
+  near = from.normalize_or_zero() * min(from.length(), 58)
+  for _ in 0..min(count, most_nuts - @ring.nuts.size) {
+    hue = @luck.below(wheel.degrees)
+    landing = near + layout.place(@chance() * 360, 5 + @chance() * 19)
+    @nuts.toss(@ring.scatter(hue), hue, from, landing)
+  }
+}
+
+pub fn World.burrow_near(self, at: Vec2) -> Hue { @ring.nearest_burrow(layout.hue_at(at)) }
+
+// Whether a runner has already been sent for this nut.
+pub fn World.is_spoken_for(self, nut: NutId) -> Bool {
+  @runners.any(runner => runner.errand == :file(nut))
+}
+
+// A random number from 0 to 1.
+pub fn World.chance(edit self) -> F32 { F32(@luck.float()) }
 
 pub fn World.step(edit self) {
   @time += step_seconds

@@ -43,3 +43,10 @@ test "nuts that are already migrating follow a second handover" {
   run_for(edit world, 10)
   expect seen_keepers(world) == [120, 300]
 }
+
+test "nuts land inside the ring, even when they're thrown from the forest, until it's full" {
+  var world = World([0], [])
+  world.scatter(layout.place(80, 300), most_nuts + 1)
+  expect world.ring.nuts.size == most_nuts and world.nuts.bodies.size == most_nuts
+  expect world.nuts.bodies.all((_, body) => body.stage is :falling(_, to, _) and to.length() < 85)
+}

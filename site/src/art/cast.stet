@@ -35,11 +35,11 @@ fn keeper(mound: Mound, time: F32) -> Agouti {
 fn running(runner: Runner) -> Agouti {
   is_puzzled = runner.leg is :retreat(_, _) and runner.pause > 0
   Agouti {
-    at: runner.at + vec2(0, 4 - max(sin(runner.stride + 1), 0) * runner.pace * 1.6),
+    at: runner.feet(),
     scarf: if runner.errand is :scout(_, _) { white } else { color_of(F32(runner.target)) },
-    size: if runner.errand is :scout(_, _) { 0.7 } else { 0.9 },
-    facing: if runner.heading.x < 0 { -1 } else { 1 },
-    tilt: runner.heading.y * runner.pace * 0.7,
+    size: if runner.errand is :scout(_, _) { 0.8 } else { 1 },
+    facing: runner.facing(),
+    tilt: runner.tilt(),
     stride: runner.stride,
     pace: runner.pace,
     sitting: if is_puzzled { (1 - runner.pace) * smoothstep(0, 0.15, runner.pause) } else { 0 },

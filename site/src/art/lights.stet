@@ -53,5 +53,18 @@ pub fn runs(world: World) -> List<Beam> {
 }
 
 fn run(chord: Chord) -> Beam {
-  Beam { from: chord.from, to: chord.to, color: rgb(0.5, 0.6, 0.7) * chord.life, radius: 0.3 }
+  color = match chord.errand {
+    :file(_) => color_of(F32(chord.hue)) * 0.9
+    :scout(_, _) => rgb(0.4, 0.48, 0.56)
+  }
+
+  Beam { from: chord.from, to: chord.to, color: color * chord.life, radius: 0.32 }
+}
+
+// A nut that isn't in a hoard lights the grass around it.
+pub fn loose_nuts(world: World) -> List<Lamp> {
+  world.nuts.bodies.filter_map((_, body) => {
+    if body.shine == 0 { return none }
+    Lamp { at: body.at, radius: 17, color: color_of(F32(body.hue)) * (body.shine * 1.6) }
+  })
 }

@@ -76,7 +76,7 @@ fn gather_light(edit frame: Frame, world: World, camera: Camera2d, now: Instant)
   frame.render_to_texture(frame.width / 4 + 1, frame.height / 4 + 1, transparent, (edit pass) => {
     pass.camera = camera
     pass.fill(pixel => ground.moonlight(pixel.position_2d(), now.time))
-    lamps.draw_pools(edit pass, lights.doorways(world))
+    lamps.draw_pools(edit pass, lights.doorways(world) + lights.loose_nuts(world))
     lamps.draw_pools(edit pass, forest.fireflies(now.time).map(fly => Lamp { ..fly, radius: 26 }))
   })
 }

@@ -4,6 +4,7 @@ import ./layout { door, place }
 import ./looking {
   click_at, look, look_across, look_along, look_around, open_clearing, point_at, watch,
 }
+import ./world { World }
 
 with test_tabs
 
@@ -90,6 +91,49 @@ test "a shortcut to a ruin is dashed in red, until it's repaired" {
 
   watch(tab, 12s)
   expect not look_along(tab, door(118), door(222), 12).any(seen => seen.is_red())
+}
+
+// The same touches give the same luck, so a twin of the page's world says where to look.
+fn run_twin(edit twin: World, tenths: Int) {
+  for _ in 0..tenths * 6 { twin.step() }
+}
+
+test "scattered nuts land in the clearing, and runners come for them" {
+  set_time_limit(3m)
+  tab = open_clearing()
+  var twin = session.first_world()
+  click_at(tab, vec2(0, 0))
+  twin.scatter(vec2(0, 0), 6)
+  watch(tab, 1500ms)
+  run_twin(edit twin, 15)
+  fallen = twin.nuts.bodies.values().filter(body => body.stage is :lying)
+  expect fallen.size == 6 and fallen.all(body => look(tab, body.at).is_tinted(body.hue))
+
+  watch(tab, 1s)
+  run_twin(edit twin, 10)
+  porter = twin.runners.min_by(runner => runner.at.length()) else panic("nobody came")
+  expect porter.at.length() < 60
+  expect look_around(tab, porter.feet() - vec2(0, 5)).any(seen => seen.is_fur())
+}
+
+test "a search draws bright chords, which fade and leave a flower" {
+  set_time_limit(3m)
+  tab = open_clearing()
+  var twin = session.first_world()
+  sought = twin.nuts.bodies[1]
+  click_at(tab, sought.at)
+  twin.search(1)
+  watch(tab, 4s)
+  run_twin(edit twin, 40)
+  on_chord = twin.chords[0].from.mix(twin.chords[0].to, 0.4)
+  expect look(tab, on_chord).brightness() > 220 and look(tab, on_chord).is_tinted(sought.hue)
+
+  watch(tab, 12s)
+  run_twin(edit twin, 120)
+
+  // The nut is green, and the thread that's left where the chord was is violet.
+  expect look(tab, on_chord).g < 150
+  expect look_around(tab, twin.garden.flowers[0].at).count(seen => seen.is_tinted(sought.hue)) >= 3
 }
 
 test "a browser without a GPU is told so" {

@@ -14,7 +14,9 @@ pub fn behind(runner: Runner) -> Chord? {
 }
 
 pub fn fade(edit chords: List<Chord>, seconds: F32) {
-  for edit chord in chords { chord.life -= seconds / 2 }
+  for edit chord in chords {
+    chord.life -= seconds / (if chord.errand is :search(_) { 10 } else { 2.5 })
+  }
 
   chords.retain(chord => chord.life > 0)
 }

@@ -62,13 +62,27 @@ fn arrive(edit world: World, edit runner: Runner) {
       ask_the_way(edit world, edit runner, burrow)
     }
     :fetch(nut, _) => pick_up(edit world, edit runner, nut)
+    :sow(nut, at) => {
+      world.plant(nut, at)
+      runner.load = none
+      runner.head_for(:homeward(world.burrow_near(at)), pause: 0.9)
+    }
+    :homeward(_) => runner.head_for(:done)
     :done => {}
   }
 }
 
 fn pick_up(edit world: World, edit runner: Runner, nut: NutId) {
-  runner.load = nut
-  runner.head_for(:approach(world.burrow_near(runner.at)))
+  if runner.errand is :file(_) {
+    runner.load = nut
+    runner.head_for(:approach(world.burrow_near(runner.at)))
+  } else if (world.nuts.bodies[nut].at - runner.at).length() < 1 {
+    runner.load = nut
+    runner.head_for(:sow(nut, world.garden.plot_for(runner.target, edit world.luck)), pause: 0.6)
+  } else {
+    // It has just been handed over, so the runner goes back to ask again.
+    runner.head_for(:approach(world.burrow_near(runner.at)))
+  }
 }
 
 fn end_hop(edit world: World, edit runner: Runner, from: Hue, to: Hue) {
@@ -94,16 +108,21 @@ fn ask_the_way(edit world: World, edit runner: Runner, burrow: Hue) {
 
   match route.next_stop(world.ring, burrow, runner.target) {
     some(stop) => runner.head_for(:hop(burrow, stop))
-    none => meet_keeper(edit world, edit runner)
+    none => meet_keeper(edit world, edit runner, burrow)
   }
 }
 
-fn meet_keeper(edit world: World, edit runner: Runner) {
+fn meet_keeper(edit world: World, edit runner: Runner, keeper: Hue) {
   match runner.errand {
     :file(nut) => {
       runner.load = none
       world.nuts.file(nut, world.ring.nuts[nut])
       runner.head_for(:done)
+    }
+    :search(nut) => {
+      // If the nut is still migrating here, the runner waits at the door.
+      body = world.nuts.bodies[nut]
+      runner.head_for(if body.stage is :hoarded { :fetch(nut, body.at) } else { :approach(keeper) })
     }
     :scout(home, reach) => {
       world.ring.repair(home, reach)

@@ -1,4 +1,5 @@
 import shading { vec2 }
+import ./layout { door }
 import ./runner { Leg }
 import ./shortcuts { Reach }
 import ./threads
@@ -66,4 +67,32 @@ test "a fallen nut is carried to the nearest burrow, and then by shortcuts to it
 
   expect asked == [0, 190, 250] and world.runners.is_empty()
   expect world.nuts.bodies[nut].stage == :hoarded and world.nuts.bodies[nut].berth?.burrow == 250
+}
+
+test "a search leaves a chord for each hop, and the nut that it finds comes up as a flower" {
+  var world = World([0, 50, 100, 190, 250], [240, 241])
+  world.runners.push(Runner(:search(1), 241, 0))
+  run_for(edit world, 6)
+  expect world.chords.map(chord => (chord.from, chord.to))
+    == [(door(0), door(190)), (door(190), door(250))]
+
+  run_for(edit world, 10)
+  expect world.garden.flowers.map(flower => flower.hue) == [241] and world.runners.is_empty()
+  expect world.ring.nuts.keys() == [0] and world.nuts.bodies.keys() == [0]
+}
+
+test "a search finds its nut, whenever the keeper retires" {
+  var world = World([0, 50, 100, 190, 250], [240])
+  world.runners.push(Runner(:search(0), 240, 0))
+  for _ in 0..each(0..60) * 6 { world.step() }
+  world.retire(250)
+  run_for(edit world, 25)
+  expect world.ring.planted == 1
+}
+
+test "only one runner is sent for a nut" {
+  var world = World([0, 100], [240])
+  world.search(0)
+  world.search(0)
+  expect world.runners.size == 1
 }

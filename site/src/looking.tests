@@ -1,6 +1,8 @@
 // Helpers for tests that look at the picture.
 import shading { Vec2, vec2 }
 import test_tabs { BrowserTab, css, open_blank_tab, wait }
+import ./colors { color_of }
+import ./wheel { Hue }
 
 // At this size, one unit of the clearing is two pixels.
 const window_width = 1000
@@ -48,6 +50,13 @@ pub fn Seen.is_fur(self) -> Bool { @r > 120 and @r > @g + 25 and @g > @b + 25 }
 pub fn Seen.is_red(self) -> Bool { @r > 130 and @r > @g + 40 and @r > @b + 40 }
 pub fn Seen.is_green(self) -> Bool { @g > 130 and @g > @r + 40 and @g > @b + 20 }
 pub fn Seen.is_blue(self) -> Bool { @b > 130 and @b > @r + 40 and @b > @g + 20 }
+
+// Whether it's bright, and strongest and weakest in the same channels as this hue.
+pub fn Seen.is_tinted(self, hue: Hue) -> Bool {
+  color = color_of(F32(hue))
+  ranked = [(color.r, @r), (color.g, @g), (color.b, @b)].sorted_by(((amount, _)) => amount)
+  ranked[2].1 > 150 and ranked[2].1 > ranked[0].1 + 30
+}
 
 pub fn look(tab: BrowserTab, at: Vec2) -> Seen {
   pixel = on_screen(at)

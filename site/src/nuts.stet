@@ -18,7 +18,14 @@ pub type Stage =
 pub data Berth { burrow: Hue, hollow: Hollow }
 
 // `height` is how far it is above the ground. `shine` is 1 while it's on the move, and then fades.
-pub data Body { hue: Hue, at: Vec2, stage: Stage, berth: Berth? = none, height: F32 = 0, shine: F32 = 0 }
+pub data Body {
+  hue: Hue,
+  at: Vec2,
+  stage: Stage,
+  berth: Berth? = none,
+  height: F32 = 0,
+  shine: F32 = 0,
+}
 
 pub type Nuts { pub readonly bodies: Map<NutId, Body> = Map() }
 
@@ -45,6 +52,8 @@ pub fn Nuts.carry(edit self, id: NutId, at: Vec2) {
 pub fn Nuts.file(edit self, id: NutId, nut: Nut) {
   @bodies[id] = Body { ..@bodies[id], stage: :migrating(0), berth: @berth_for(nut) }
 }
+
+pub fn Nuts.remove(edit self, id: NutId) { @bodies.swap_remove(id) }
 
 pub fn Nuts.step(edit self, ring: Ring, seconds: F32) {
   @hand_over(ring)

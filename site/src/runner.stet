@@ -5,7 +5,7 @@ import ./ring { NutId }
 import ./shortcuts { Reach }
 import ./wheel { Hue }
 
-pub type Errand = file(NutId) | scout(burrow: Hue, reach: Reach)
+pub type Errand = file(NutId) | search(NutId) | scout(burrow: Hue, reach: Reach)
 
 // One stretch of a run. Only a `hop` follows what a keeper knows. A `retreat` comes back from a hop
 // that ended at a ruin, and an `approach` is any other way of getting to a burrow.
@@ -14,6 +14,8 @@ pub type Leg =
   | hop(from: Hue, to: Hue)
   | retreat(dead_end: Hue, to: Hue)
   | fetch(nut: NutId, at: Vec2)
+  | sow(nut: NutId, at: Vec2)
+  | homeward(burrow: Hue)
   | done
 
 // `target` is the color whose keeper it's looking for, and `asked` has the keepers that it has met.
@@ -33,7 +35,7 @@ pub data Runner {
   presence: F32 = 0,
 }
 
-const top_speed: F32 = 105
+const top_speed: F32 = 88
 
 pub fn Runner.new(errand: Errand, target: Hue, burrow: Hue) -> Runner {
   door = layout.door(burrow)
@@ -43,8 +45,9 @@ pub fn Runner.new(errand: Errand, target: Hue, burrow: Hue) -> Runner {
 pub fn Runner.head_for(edit self, leg: Leg, pause: F32 = 0.25) {
   (@leg, @pause) = (leg, pause)
   @goal = match leg {
-    :approach(burrow) | :hop(_, burrow) | :retreat(_, burrow) => layout.door(burrow)
-    :fetch(_, at) => at
+    :approach(burrow) | :hop(_, burrow) | :retreat(_, burrow) | :homeward(burrow) =>
+      layout.door(burrow)
+    :fetch(_, at) | :sow(_, at) => at
     :done => @at
   }
 }
@@ -79,7 +82,9 @@ pub fn Runner.mouth(self) -> Vec2 {
 
 pub fn Runner.feet(self) -> Vec2 { @at + vec2(0, 4 - max(sin(@stride + 1), 0) * @pace * 1.6) }
 
-pub fn Runner.facing(self) -> F32 { if @heading.x < 0 { -1 } else { 1 } }
+pub fn Runner.facing(self) -> F32 {
+  if @heading.x < 0 { -1 } else { 1 }
+}
 
 // How far its nose is lowered, in radians.
 pub fn Runner.tilt(self) -> F32 { @heading.y * @pace * 0.7 }

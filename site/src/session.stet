@@ -13,7 +13,9 @@ const first_nuts: List<Hue> = List.filled_by(150, k => k * 137 % 360)
 // `uv` runs from (0, 0) to (1, 1) across the window, and `at` is the same place in the clearing.
 pub data Pointer { uv: Vec2, at: Vec2 }
 
-pub var world = World(first_burrows, first_nuts)
+pub fn first_world() -> World { World(first_burrows, first_nuts) }
+
+pub var world = first_world()
 pub var pointer: Pointer? = none
 var unspent_seconds: F32 = step_seconds / 4
 

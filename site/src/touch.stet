@@ -2,11 +2,19 @@
 import shading { Vec2, vec2 }
 import ./layout { ring_radius }
 import ./names { name_of }
-import ./ring { Ring }
+import ./ring { NutId, Ring }
 import ./wheel { Arc, Hue }
 import ./world { World, most_nuts }
 
-pub type Intent = dig(Hue) | retire(Hue) | scatter(Vec2) | crowded | full | last_burrow | nothing
+pub type Intent =
+  | dig(Hue)
+  | retire(Hue)
+  | search(NutId)
+  | scatter(Vec2)
+  | crowded
+  | full
+  | last_burrow
+  | nothing
 
 const handful = 6
 
@@ -21,6 +29,7 @@ pub fn intent_at(world: World, point: Vec2) -> Intent {
     return if world.ring.burrows.size > 1 { :retire(burrow) } else { :last_burrow }
   }
 
+  if nut_near(world, point) is some(nut) { return :search(nut) }
   if (point.length() - ring_radius).abs() < 12 {
     hue = room_near(world.ring, layout.hue_at(point)) else return :crowded
     return :dig(hue)
@@ -32,6 +41,15 @@ pub fn intent_at(world: World, point: Vec2) -> Intent {
 // The keeper who sits on top counts as part of the mound.
 fn is_on_mound(point: Vec2, burrow: Hue) -> Bool {
   ((point - layout.door(burrow) + vec2(0, 6)) / vec2(11, 14)).length() < 1
+}
+
+fn nut_near(world: World, point: Vec2) -> NutId? {
+  near = world.nuts.bodies.filter_map((id, body) => {
+    distance = (body.at - point).length()
+    if distance < 7 and world.can_search_for(id) { (distance, id) } else { none }
+  })
+
+  near.min_by(((distance, _)) => distance)?.1
 }
 
 // A touch that's a little too near a neighbor digs at the nearest place that has room.
@@ -49,6 +67,7 @@ pub fn Intent.carry_out(self, edit world: World) {
   match self {
     :dig(hue) => world.dig(hue)
     :retire(burrow) => world.retire(burrow)
+    :search(nut) => world.search(nut)
     :scatter(point) => world.scatter(point, handful)
     :crowded | :full | :last_burrow | :nothing => {}
   }
@@ -69,6 +88,7 @@ pub fn Intent.hint(self, ring: Ring) -> Text? {
     :dig(hue) => "Dig here, and take {moving} from {name_of(ring.keeper_of(hue))}"
     :retire(burrow) =>
       "Retire {name_of(burrow)}, and hand {moving} to {name_of(ring.next_door(burrow))}"
+    :search(_) => "Search for this nut"
     :crowded => "There's no room to dig here"
     :last_burrow => "The last keeper has to stay"
     :full => "The ring can't hold any more nuts"

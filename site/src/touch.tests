@@ -42,3 +42,8 @@ test "a touch in the clearing scatters a handful, while there's room" {
   intent_at(world, vec2(9, 9)).carry_out(edit world)
   expect world.ring.nuts.size == most_nuts and intent_at(world, vec2(9, 9)) == :full
 }
+
+test "a touch on a hoard searches for the nearest nut" {
+  world = settled([90], [80, 85, 88])
+  for id, body in world.nuts.bodies { expect intent_at(world, body.at + 1) == :search(id) }
+}

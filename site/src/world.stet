@@ -3,6 +3,7 @@ import random
 import shading { Vec2 }
 import ./chords { Chord }
 import ./errands
+import ./garden { Garden }
 import ./hoards
 import ./layout
 import ./mounds { Mounds }
@@ -26,6 +27,7 @@ pub data World {
   nuts: Nuts,
   mounds: Mounds = Mounds(),
   threads: Threads = Threads(),
+  garden: Garden = Garden(),
   runners: List<Runner> = [],
   chords: List<Chord> = [],
   scout_readiness: F32 = 0,
@@ -67,11 +69,29 @@ pub fn World.scatter(edit self, from: Vec2, count: Int) {
   }
 }
 
+// The search starts somewhat past the nut's keeper, so the runner has most of the ring to cross.
+pub fn World.search(edit self, nut: NutId) {
+  if not @can_search_for(nut) { return }
+  hue = @ring.nuts[nut].hue
+  start = @ring.next_door(@ring.keeper_of(wheel.turned(hue, @luck.below(120))))
+  @runners.push(Runner(:search(nut), hue, start))
+}
+
+pub fn World.can_search_for(self, nut: NutId) -> Bool {
+  @nuts.bodies.get(nut)?.stage == :hoarded and not @is_spoken_for(nut)
+}
+
+pub fn World.plant(edit self, nut: NutId, at: Vec2) {
+  @garden.plant(@ring.nuts[nut].hue, at)
+  @nuts.remove(nut)
+  @ring.plant(nut)
+}
+
 pub fn World.burrow_near(self, at: Vec2) -> Hue { @ring.nearest_burrow(layout.hue_at(at)) }
 
 // Whether a runner has already been sent for this nut.
 pub fn World.is_spoken_for(self, nut: NutId) -> Bool {
-  @runners.any(runner => runner.errand == :file(nut))
+  @runners.any(runner => runner.errand == :file(nut) or runner.errand == :search(nut))
 }
 
 // A random number from 0 to 1.
@@ -82,6 +102,7 @@ pub fn World.step(edit self) {
   @mounds.step(@ring, step_seconds)
   @threads.step(@ring, step_seconds)
   @nuts.step(@ring, step_seconds)
+  @garden.step(step_seconds)
   chords.fade(edit @chords, step_seconds)
   errands.step(edit self, step_seconds)
 }

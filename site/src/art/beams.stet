@@ -18,6 +18,7 @@ pub data Beam {
 }
 
 const halo_in_radii: F32 = 9
+const pool_radius: F32 = 22
 
 // How far along the beam the nearest point is, and how far away.
 fn Beam.measure(self, at: Vec2) -> (F32, F32) {
@@ -46,5 +47,18 @@ pub fn draw(edit pass: RenderPass, beams: [Beam], now: Instant) {
     :add,
     beam => Quad.stroke(beam.from, beam.to, beam.radius * halo_in_radii + now.pixel),
     (pixel, beam) => beam.color_at(pixel, now),
+  )
+}
+
+// The light that beams cast on the grass beneath them.
+pub fn draw_pools(edit pass: RenderPass, beams: [Beam]) {
+  pass.draw_quads(
+    buffer_of(beams),
+    :add,
+    beam => Quad.stroke(beam.from, beam.to, pool_radius),
+    (pixel, beam) => {
+      (_, off) = beam.measure(pixel.position_2d())
+      beam.color.with_alpha(smoothstep(pool_radius, 0, off).powi(2) * 0.5)
+    },
   )
 }

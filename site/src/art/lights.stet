@@ -54,11 +54,19 @@ pub fn runs(world: World) -> List<Beam> {
 
 fn run(chord: Chord) -> Beam {
   color = match chord.errand {
-    :file(_) => color_of(F32(chord.hue)) * 0.9
+    :search(_) => (color_of(F32(chord.hue)) + 0.05) * 3
+    :file(_) => color_of(F32(chord.hue)) * 0.8
     :scout(_, _) => rgb(0.4, 0.48, 0.56)
   }
 
-  Beam { from: chord.from, to: chord.to, color: color * chord.life, radius: 0.32 }
+  is_search = chord.errand is :search(_)
+  Beam {
+    from: chord.from,
+    to: chord.to,
+    color: color * chord.life.powi(2),
+    radius: if is_search { 0.3 + chord.life * 0.45 } else { 0.32 },
+    bead: if is_search { 1.5 } else { 0 },
+  }
 }
 
 // A nut that isn't in a hoard lights the grass around it.
@@ -66,5 +74,13 @@ pub fn loose_nuts(world: World) -> List<Lamp> {
   world.nuts.bodies.filter_map((_, body) => {
     if body.shine == 0 { return none }
     Lamp { at: body.at, radius: 17, color: color_of(F32(body.hue)) * (body.shine * 1.6) }
+  })
+}
+
+pub fn flowers(world: World) -> List<Lamp> {
+  world.garden.flowers.map(flower => Lamp {
+    at: flower.at,
+    radius: 22,
+    color: color_of(F32(flower.hue)) * (flower.bloom() * (0.5 + flower.freshness() * 3)),
   })
 }

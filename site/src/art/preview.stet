@@ -17,6 +17,7 @@ pub fn mounds(world: World, intent: Intent) -> List<Mound> {
 // The nuts, with those that would migrate fidgeting to be off.
 pub fn nuts(world: World, intent: Intent) -> Map<NutId, Body> {
   var bodies = world.nuts.bodies
+  if intent is :search(nut) { bodies[nut] = Body { ..bodies[nut], shine: 1, height: 2 } }
   arc = intent.arc(world.ring) else return bodies
   for id, edit body in bodies {
     if arc.has(body.hue) and body.stage is :hoarded {

@@ -12,6 +12,7 @@ import ./beams
 import ./burrow
 import ./cast
 import ./film
+import ./flower
 import ./forest
 import ./ground
 import ./lamps { Lamp }
@@ -46,6 +47,7 @@ pub fn Scenery.draw(self, canvas: HTMLCanvasElement, world: World, intent: Inten
     ground.draw(edit pass, @grass, now)
     pass.fill_with_alpha(:multiply, pixel => pixel.sample(light, pixel.uv))
     forest.draw(edit pass, @fronds, light, now)
+    flower.draw(edit pass, world.garden.flowers, now)
     @draw_ring(edit pass, world, intent, now)
     draw_inhabitants(edit pass, world, intent, now)
     lamps.draw_sparks(edit pass, forest.fireflies(now.time))
@@ -76,7 +78,11 @@ fn gather_light(edit frame: Frame, world: World, camera: Camera2d, now: Instant)
   frame.render_to_texture(frame.width / 4 + 1, frame.height / 4 + 1, transparent, (edit pass) => {
     pass.camera = camera
     pass.fill(pixel => ground.moonlight(pixel.position_2d(), now.time))
-    lamps.draw_pools(edit pass, lights.doorways(world) + lights.loose_nuts(world))
+    lamps.draw_pools(
+      edit pass,
+      lights.doorways(world) + lights.loose_nuts(world) + lights.flowers(world),
+    )
+    beams.draw_pools(edit pass, lights.runs(world))
     lamps.draw_pools(edit pass, forest.fireflies(now.time).map(fly => Lamp { ..fly, radius: 26 }))
   })
 }

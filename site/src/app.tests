@@ -136,6 +136,19 @@ test "a search draws bright chords, which fade and leave a flower" {
   expect look_around(tab, twin.garden.flowers[0].at).count(seen => seen.is_tinted(sought.hue)) >= 3
 }
 
+test "a ripple spreads from a new burrow, and passes" {
+  set_time_limit(3m)
+  tab = open_clearing()
+  click_at(tab, door(95))
+  watch(tab, 300ms)
+
+  // By now it's about 18 units out, on the bare ground between two hoards.
+  ray = List.filled_by(9, k => place(95, 114 + F32(k)))
+  expect ray.any(at => look(tab, at).brightness() > 170)
+  watch(tab, 1s)
+  expect ray.all(at => look(tab, at).brightness() < 120)
+}
+
 test "a browser without a GPU is told so" {
   tab = open_tab("/")
   wait(100ms)

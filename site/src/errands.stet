@@ -125,7 +125,7 @@ fn meet_keeper(edit world: World, edit runner: Runner, keeper: Hue) {
       runner.head_for(if body.stage is :hoarded { :fetch(nut, body.at) } else { :approach(keeper) })
     }
     :scout(home, reach) => {
-      world.ring.repair(home, reach)
+      world.repair(home, reach)
       runner.head_for(:done)
     }
   }

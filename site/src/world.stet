@@ -1,6 +1,7 @@
 // The whole clearing. The ring's ledger says what's true, and everything else catches up with it.
 import random
 import shading { Vec2 }
+import ./bursts { Burst }
 import ./chords { Chord }
 import ./errands
 import ./garden { Garden }
@@ -30,6 +31,7 @@ pub data World {
   garden: Garden = Garden(),
   runners: List<Runner> = [],
   chords: List<Chord> = [],
+  bursts: List<Burst> = [],
   scout_readiness: F32 = 0,
   luck: random.Rng,
   time: F64 = 0.0,
@@ -55,9 +57,15 @@ pub fn World.new(burrows: [Hue], stock: [Hue], seed: Int = 1) -> World {
   World { ring, nuts, luck: random.new(seed) }
 }
 
-pub fn World.dig(edit self, hue: Hue) { _ = @ring.dig(hue) }
+pub fn World.dig(edit self, hue: Hue) {
+  if not @ring.dig(hue) { return }
+  @bursts.push(Burst { kind: :earth, at: layout.door(hue), hue, radius: 34 })
+}
 
-pub fn World.retire(edit self, burrow: Hue) { _ = @ring.retire(burrow) }
+pub fn World.retire(edit self, burrow: Hue) {
+  if not @ring.retire(burrow) { return }
+  @bursts.push(Burst { kind: :earth, at: layout.door(burrow), hue: burrow, radius: 24 })
+}
 
 // Tosses nuts of any color into the clearing, or as many as the ring has room for.
 pub fn World.scatter(edit self, from: Vec2, count: Int) {
@@ -82,9 +90,17 @@ pub fn World.can_search_for(self, nut: NutId) -> Bool {
 }
 
 pub fn World.plant(edit self, nut: NutId, at: Vec2) {
-  @garden.plant(@ring.nuts[nut].hue, at)
+  hue = @ring.nuts[nut].hue
+  @garden.plant(hue, at)
+  @bursts.push(Burst { kind: :glitter, at, hue, radius: 20 })
   @nuts.remove(nut)
   @ring.plant(nut)
+}
+
+pub fn World.repair(edit self, burrow: Hue, reach: Reach) {
+  end = @ring.right_end(burrow, reach)
+  @ring.repair(burrow, reach)
+  @bursts.push(Burst { kind: :glitter, at: layout.door(end), hue: burrow, radius: 16 })
 }
 
 pub fn World.burrow_near(self, at: Vec2) -> Hue { @ring.nearest_burrow(layout.hue_at(at)) }
@@ -103,6 +119,7 @@ pub fn World.step(edit self) {
   @threads.step(@ring, step_seconds)
   @nuts.step(@ring, step_seconds)
   @garden.step(step_seconds)
+  bursts.age(edit @bursts, step_seconds)
   chords.fade(edit @chords, step_seconds)
   errands.step(edit self, step_seconds)
 }

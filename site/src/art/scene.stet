@@ -20,6 +20,7 @@ import ./lights
 import ./nut
 import ./paint { Instant }
 import ./preview
+import ./ripples
 import ./wreath
 
 // The things that never change, which stay on the GPU.
@@ -50,6 +51,7 @@ pub fn Scenery.draw(self, canvas: HTMLCanvasElement, world: World, intent: Inten
     flower.draw(edit pass, world.garden.flowers, now)
     @draw_ring(edit pass, world, intent, now)
     draw_inhabitants(edit pass, world, intent, now)
+    ripples.draw(edit pass, world)
     lamps.draw_sparks(edit pass, forest.fireflies(now.time))
   })
 

@@ -2,6 +2,7 @@
 import browser
 import gpu
 import graphics
+import ./almanac { Almanac }
 import ./art/scene { Scenery }
 import ./session
 
@@ -47,6 +48,11 @@ view Page() {
       on.pointercancel={session.leave()}
       on.pointerleave={session.leave()}
     ></canvas>
+    <header>
+      <h1>"The Ring of Nut Keepers"</h1>
+      <p>"Every nut belongs to the first burrow at or after its color."</p>
+    </header>
+    <Almanac/>
     <Hint/>
     if @has_gpu == false {
       <p role="alert">"This page needs a browser that has WebGPU."</p>

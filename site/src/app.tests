@@ -149,6 +149,24 @@ test "a ripple spreads from a new burrow, and passes" {
   expect ray.all(at => look(tab, at).brightness() < 120)
 }
 
+test "the almanac counts the ring, and says what moved" {
+  set_time_limit(3m)
+  tab = open_clearing()
+  expect tab.texts(css("dd")) == ["10", "150", "0", "0"] and tab.count(css("li")) == 0
+
+  click_at(tab, door(242))
+  click_at(tab, door(70))
+  click_at(tab, door(334))
+  wait(200ms)
+  expect tab.texts(css("dd"))[..3] == ["9", "150", "0"] and tab.texts(css("dd"))[3] != "0"
+  expect tab.texts(css("li strong")) == ["Peony retired", "Saffron retired", "Iris dug a burrow"]
+  expect tab.texts(css("li small")) == [
+    "12 nuts went to Poppy.",
+    "10 nuts went to Fern.",
+    "8 nuts came from Indigo, and 142 stayed put.",
+  ]
+}
+
 test "a browser without a GPU is told so" {
   tab = open_tab("/")
   wait(100ms)

@@ -2,10 +2,13 @@
 import math { tau }
 import shading { Rgb, black, cos, direction, rgb }
 
-// The wheel is laid out in Oklab, where equal steps look equally different. It's turned so that red
-// is at the top, and its yellows are lighter, since a dark yellow looks like mud.
+// The wheel is laid out in Oklab, where equal steps look equally different. It's turned by this
+// many degrees, so that red is at the top.
+pub const oklab_turn = 22
+
+// Yellows are made lighter, since a dark yellow looks like mud.
 pub fn color_of(degrees: F32) -> Rgb {
-  angle = (degrees + 22) / 360 * tau
+  angle = (degrees + oklab_turn) / 360 * tau
   lightness = 0.75 + 0.115 * cos(angle - 1.95)
   tint = direction(angle) * 0.185
   long = (lightness + 0.39634 * tint.x + 0.2158 * tint.y).powi(3)

@@ -37,10 +37,8 @@ fn send_porter(edit world: World) {
 // A scout looks for the keeper that a shortcut ought to lead to. Scouts set out one at a time, and
 // more often when there's more to repair.
 fn send_scout(edit world: World, seconds: F32) {
-  unchecked = world.threads.all.filter(thread => {
-    thread.condition != :sound
-      and world.ring.burrows.has(thread.burrow)
-      and not world.runners.any(runner => runner.errand == :scout(thread.burrow, thread.reach))
+  unchecked = world.threads.needing_repair().filter(thread => {
+    not world.runners.any(runner => runner.errand == :scout(thread.burrow, thread.reach))
   })
 
   if unchecked.is_empty() { return }
@@ -58,7 +56,7 @@ fn arrive(edit world: World, edit runner: Runner) {
     :approach(burrow) => ask_the_way(edit world, edit runner, burrow)
     :hop(from, to) => end_hop(edit world, edit runner, from, to)
     :retreat(dead_end, burrow) => {
-      world.ring.forget(burrow, dead_end)
+      world.forget(burrow, dead_end)
       ask_the_way(edit world, edit runner, burrow)
     }
     :fetch(nut, _) => pick_up(edit world, edit runner, nut)
@@ -78,6 +76,7 @@ fn pick_up(edit world: World, edit runner: Runner, nut: NutId) {
     runner.head_for(:approach(world.burrow_near(runner.at)))
   } else if (world.nuts.bodies[nut].at - runner.at).length() < 1 {
     runner.load = nut
+    world.journal.add(:found(runner.target, runner.asked))
     runner.head_for(:sow(nut, world.garden.plot_for(runner.target, edit world.luck)), pause: 0.6)
   } else {
     // It has just been handed over, so the runner goes back to ask again.

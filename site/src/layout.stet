@@ -8,8 +8,10 @@ pub const ring_radius: F32 = 100
 // The window always shows this far from the middle, in every direction.
 const reach_of_view: F32 = 148
 
+// A wide window has its panels beside the ring. Any other needs room for them above and below it.
 pub fn camera(aspect: F32) -> Camera2d {
-  half = vec2(max(aspect, 1), max(1 / aspect, 1)) * reach_of_view
+  half =
+    vec2(aspect, 1) * (if aspect >= 1.5 { reach_of_view } else { max(reach_of_view / aspect, 190) })
   Camera2d { top_left: half * -1, size: half * 2 }
 }
 

@@ -37,6 +37,10 @@ pub fn Threads.step(edit self, ring: Ring, seconds: F32) {
   @all.retain(thread => thread.presence > 0)
 }
 
+pub fn Threads.needing_repair(self) -> List<Thread> {
+  @all.filter(thread => thread.condition != :sound)
+}
+
 pub fn condition_of(ring: Ring, burrow: Hue, reach: Reach) -> Condition {
   end = ring.burrows[burrow].end(reach)
   if end == ring.right_end(burrow, reach) {
@@ -50,7 +54,8 @@ pub fn condition_of(ring: Ring, burrow: Hue, reach: Reach) -> Condition {
 
 fn Thread.step(edit self, ring: Ring, seconds: F32) {
   known = ring.burrows.get(@burrow) else {
-    @presence -= seconds
+    // Nobody repairs a retired keeper's shortcuts, which just fade away.
+    (@presence, @condition) = (@presence - seconds, :sound)
     return
   }
 

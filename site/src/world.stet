@@ -6,6 +6,7 @@ import ./chords { Chord }
 import ./errands
 import ./garden { Garden }
 import ./hoards
+import ./journal { Journal }
 import ./layout
 import ./mounds { Mounds }
 import ./nuts { Nuts }
@@ -32,6 +33,7 @@ pub data World {
   runners: List<Runner> = [],
   chords: List<Chord> = [],
   bursts: List<Burst> = [],
+  journal: Journal = Journal(),
   scout_readiness: F32 = 0,
   luck: random.Rng,
   time: F64 = 0.0,
@@ -60,11 +62,14 @@ pub fn World.new(burrows: [Hue], stock: [Hue], seed: Int = 1) -> World {
 pub fn World.dig(edit self, hue: Hue) {
   if not @ring.dig(hue) { return }
   @bursts.push(Burst { kind: :earth, at: layout.door(hue), hue, radius: 34 })
+  moved = @ring.count_in(@ring.arc_of(hue))
+  @journal.add(:dug(hue, @ring.next_door(hue), moved, @ring.nuts.size - moved))
 }
 
 pub fn World.retire(edit self, burrow: Hue) {
   if not @ring.retire(burrow) { return }
   @bursts.push(Burst { kind: :earth, at: layout.door(burrow), hue: burrow, radius: 24 })
+  @journal.add(:retired(burrow, @ring.keeper_of(burrow), @ring.count_in(@ring.arc_of(burrow))))
 }
 
 // Tosses nuts of any color into the clearing, or as many as the ring has room for.
@@ -99,8 +104,16 @@ pub fn World.plant(edit self, nut: NutId, at: Vec2) {
 
 pub fn World.repair(edit self, burrow: Hue, reach: Reach) {
   end = @ring.right_end(burrow, reach)
+  if not @ring.burrows.has(burrow) or @ring.burrows[burrow].end(reach) == end { return }
   @ring.repair(burrow, reach)
   @bursts.push(Burst { kind: :glitter, at: layout.door(end), hue: burrow, radius: 16 })
+  @journal.add(:repaired(burrow, reach, end))
+}
+
+pub fn World.forget(edit self, burrow: Hue, ruin: Hue) {
+  if not @ring.burrows.has(burrow) or @ring.burrows.has(ruin) { return }
+  @ring.forget(burrow, ruin)
+  @journal.add(:dead_end(burrow, ruin))
 }
 
 pub fn World.burrow_near(self, at: Vec2) -> Hue { @ring.nearest_burrow(layout.hue_at(at)) }

@@ -2,8 +2,12 @@
 import browser
 import gpu
 import graphics
+import widgets/shortcuts { Listener }
+import widgets/toasts { ToastList }
+import widgets/tooltips { Tooltips }
 import ./almanac { Almanac }
 import ./art/scene { Scenery }
+import ./controls { Controls }
 import ./session
 
 var screen: HTMLCanvasElement? = none
@@ -37,7 +41,9 @@ task play {
 }
 
 view Page() {
-  <main class="dark">
+  var keys = Listener()
+
+  <main class="dark" on.keydown={if @keys.press(event, controls.commands) is some(order) { controls.obey(order) }}>
     <canvas
       role="img"
       aria-label="A moonlit clearing, where agoutis keep nuts in burrows around a color wheel."
@@ -53,7 +59,10 @@ view Page() {
       <p>"Every nut belongs to the first burrow at or after its color."</p>
     </header>
     <Almanac/>
+    <Controls/>
     <Hint/>
+    <Tooltips/>
+    <ToastList/>
     if @has_gpu == false {
       <p role="alert">"This page needs a browser that has WebGPU."</p>
     }

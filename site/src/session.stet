@@ -1,5 +1,7 @@
 // The world that this page shows, and the viewer's hand in it. It's kept here, to outlast the GPU.
 import shading { Vec2, vec2 }
+import widgets/toasts
+import ./deeds { Deed }
 import ./layout
 import ./touch { Intent }
 import ./wheel { Hue }
@@ -13,9 +15,17 @@ const first_nuts: List<Hue> = List.filled_by(150, k => k * 137 % 360)
 // `uv` runs from (0, 0) to (1, 1) across the window, and `at` is the same place in the clearing.
 pub data Pointer { uv: Vec2, at: Vec2 }
 
+pub table Pace | label: Str | rate: F32 {
+  paused | "Pause" | 0
+  slow | "Slow" | 0.35
+  normal | "Play" | 1
+  fast | "Fast" | 3
+}
+
 pub fn first_world() -> World { World(first_burrows, first_nuts) }
 
 pub var world = first_world()
+pub var pace = Pace.normal
 pub var pointer: Pointer? = none
 var unspent_seconds: F32 = step_seconds / 4
 
@@ -28,11 +38,26 @@ pub live intent: Intent = if @pointer is some(seen) {
 // Steps are all the same length, whatever the frame rate. A hidden tab gets no frames, so the gap
 // is limited.
 pub fn advance(seconds: F32) {
-  @unspent_seconds += min(seconds, 0.25)
+  @unspent_seconds += min(seconds, 0.25) * @pace.rate
   while @unspent_seconds >= step_seconds {
     @world.step()
     @unspent_seconds -= step_seconds
   }
+}
+
+pub fn set_pace(chosen: Pace) { @pace = chosen }
+
+pub fn perform(deed: Deed) { act(deed.somewhere(edit @world)) }
+
+// Nothing would be seen to happen in a paused world, so acting sets it going.
+fn act(take wanted: Intent) {
+  if wanted.is_refused() and wanted.hint(@world.ring) is some(reason) {
+    toasts.show("{reason}.", duration: 3s)
+    return
+  }
+
+  wanted.carry_out(edit @world)
+  if @pace == :paused { @pace = :normal }
 }
 
 pub fn point(event: PointerEvent) {
@@ -45,7 +70,7 @@ pub fn point(event: PointerEvent) {
 // A touch acts when it's let go, so a finger can rest on something to see what would happen.
 pub fn release(event: PointerEvent) {
   point(event)
-  if event.button == 0 { @intent.carry_out(edit @world) }
+  if event.button == 0 { act(@intent) }
   if event.touch { leave() }
 }
 

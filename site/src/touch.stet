@@ -13,6 +13,7 @@ pub type Intent =
   | scatter(Vec2)
   | crowded
   | full
+  | bare
   | last_burrow
   | nothing
 
@@ -69,9 +70,11 @@ pub fn Intent.carry_out(self, edit world: World) {
     :retire(burrow) => world.retire(burrow)
     :search(nut) => world.search(nut)
     :scatter(point) => world.scatter(point, handful)
-    :crowded | :full | :last_burrow | :nothing => {}
+    :crowded | :full | :bare | :last_burrow | :nothing => {}
   }
 }
+
+pub fn Intent.is_refused(self) -> Bool { self is :crowded | :full | :bare | :last_burrow }
 
 // The arc that would change hands.
 pub fn Intent.arc(self, ring: Ring) -> Arc? {
@@ -89,7 +92,8 @@ pub fn Intent.hint(self, ring: Ring) -> Text? {
     :retire(burrow) =>
       "Retire {name_of(burrow)}, and hand {moving} to {name_of(ring.next_door(burrow))}"
     :search(_) => "Search for this nut"
-    :crowded => "There's no room to dig here"
+    :crowded => "There's no room to dig"
+    :bare => "There's no nut in any hoard to search for"
     :last_burrow => "The last keeper has to stay"
     :full => "The ring can't hold any more nuts"
     :scatter(_) | :nothing => none

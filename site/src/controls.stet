@@ -1,0 +1,68 @@
+// The buttons and keys, which do by chance what a touch does by choice.
+import icons { Icon }
+import widgets/shortcuts { Command }
+import ./deeds { Deed }
+import ./session { Pace }
+
+pub type Order = deed(Deed) | pause
+
+pub const commands: List<Command<Order>> = [
+  Command { id: :deed(:dig), label: "Dig a burrow", keys: "d" },
+  Command { id: :deed(:retire), label: "Retire a burrow", keys: "r" },
+  Command { id: :deed(:scatter), label: "Scatter nuts", keys: "n" },
+  Command { id: :deed(:search), label: "Search for a nut", keys: "s" },
+  Command { id: :pause, label: "Pause or play", keys: "p" },
+]
+
+pub fn obey(order: Order) {
+  match order {
+    :deed(deed) => session.perform(deed)
+    :pause => session.set_pace(if session.pace == :paused { :normal } else { :paused })
+  }
+}
+
+pub view Controls() {
+  <nav aria-label="Controls">
+    <div class="deeds">
+      <DeedButton deed={:dig} label="Dig" tip="or touch the wheel">
+        <Icon name={icons.shovel}/>
+      </DeedButton>
+      <DeedButton deed={:retire} label="Retire" tip="or touch a burrow">
+        <Icon name={icons.moon}/>
+      </DeedButton>
+      <DeedButton deed={:scatter} label="Scatter" tip="or touch the grass">
+        <Icon name={icons.nut}/>
+      </DeedButton>
+      <DeedButton deed={:search} label="Search" tip="or touch a nut">
+        <Icon name={icons.search}/>
+      </DeedButton>
+    </div>
+    <div class="row">
+      <div class="segmented" role="group" aria-label="Pace">
+        <PaceButton pace={:paused}><Icon name={icons.pause}/></PaceButton>
+        <PaceButton pace={:slow}><Icon name={icons.snail}/></PaceButton>
+        <PaceButton pace={:normal}><Icon name={icons.play}/></PaceButton>
+        <PaceButton pace={:fast}><Icon name={icons.rabbit}/></PaceButton>
+      </div>
+    </div>
+  </nav>
+}
+
+view DeedButton(deed: Deed, label: Str, tip: Str, children: view()) {
+  <button class="deed" aria-label={label} on.click={obey(:deed(deed))}>
+    children()
+    <span>{label} <small>{tip}</small></span>
+  </button>
+}
+
+view PaceButton(pace: Pace, children: view()) {
+  <button
+    class="icon small"
+    aria-label={pace.label}
+    data-tip={pace.label}
+    aria-pressed={session.pace == pace}
+    on.click={session.set_pace(pace)}
+  >
+    children()
+  </button>
+}

@@ -1,0 +1,63 @@
+import test_tabs { BrowserTab, css, open_blank_tab, wait }
+
+with test_tabs
+
+fn open_undrawn() -> BrowserTab {
+  tab = open_blank_tab()
+  tab.add_gpu()
+  tab.set_gpu_drawing(false)
+  tab.set_frame_rate(5)
+  tab.visit("/")
+  tab
+}
+
+// The numbers of burrows, nuts kept and nuts planted.
+fn figures(tab: BrowserTab) -> Text { tab.texts(css("dd"))[..3].join(" ") }
+
+test "each button does its deed somewhere, and so does its key" {
+  set_time_limit(3m)
+  tab = open_undrawn()
+  tab.click("Dig")
+  tab.press("d")
+  expect figures(tab) == "12 150 0"
+  tab.click("Retire")
+  tab.press("r")
+  tab.click("Scatter")
+  tab.press("n")
+  expect figures(tab) == "10 162 0"
+
+  wait(10s)
+  tab.click("Search")
+  tab.press("s")
+  wait(30s)
+  expect figures(tab) == "10 160 2"
+}
+
+test "the last keeper stays, and the page says why" {
+  set_time_limit(3m)
+  tab = open_undrawn()
+  for _ in 0..10 { tab.click("Retire") }
+  expect figures(tab) == "1 150 0" and tab.is_visible("The last keeper has to stay.")
+}
+
+test "a search waits while the world is paused, and is soon over when it's fast" {
+  set_time_limit(3m)
+  tab = open_undrawn()
+  tab.click("Search")
+  tab.press("p")
+  wait(20s)
+  expect figures(tab) == "10 150 0" and tab.attribute("Pause", "aria-pressed") == "true"
+
+  tab.click("Fast")
+  wait(4s)
+  expect figures(tab) == "10 149 1"
+}
+
+test "the controls fit on a phone" {
+  set_time_limit(3m)
+  tab = open_undrawn()
+  tab.resize(360, 700)
+  expect not tab.overflows_horizontally(css("main"))
+  box = tab.bounding_box(css("nav"))
+  expect box.y > 350.0 + 170.0 and box.y + box.height <= 700.0
+}

@@ -1,0 +1,25 @@
+// The four things that can be done to the ring, for when nobody has pointed at where.
+import ./layout
+import ./touch { Intent }
+import ./wheel
+import ./world { World, most_nuts }
+
+pub type Deed = dig | retire | scatter | search
+
+// Chooses a place at random, from those where the deed can be done.
+pub fn Deed.somewhere(self, edit world: World) -> Intent {
+  match self {
+    :dig => {
+      sites = List.filled_by(wheel.degrees, hue => hue).filter(hue => world.ring.has_room_at(hue))
+      :dig(world.luck.choice(sites) else return :crowded)
+    }
+    :retire if world.ring.burrows.size == 1 => :last_burrow
+    :retire => :retire(world.luck.choice(world.ring.burrows.keys()) else return :nothing)
+    :scatter if world.ring.nuts.size == most_nuts => :full
+    :scatter => :scatter(layout.place(world.chance() * 360, 165))
+    :search => {
+      nuts = world.ring.nuts.keys().filter(nut => world.can_search_for(nut))
+      :search(world.luck.choice(nuts) else return :bare)
+    }
+  }
+}

@@ -10,7 +10,7 @@ main > :is(header, aside, nav) { position: relative; pointer-events: none; }
 
 /* A pool of shade keeps the words clear of the leaves. */
 main > :is(header, aside, nav) { align-self: start; border-radius: 1rem; background: #020b0bb0; box-shadow: 0 0 2rem 1.8rem #020b0bb0; }
-main > header { grid-area: title; display: block; }
+main > header { grid-area: title; display: block; z-index: 1; }
 main > aside { grid-area: almanac; }
 main > nav { grid-area: controls; align-self: end; }
 h1 { margin: 0; font-size: 1.35rem; font-weight: 400; line-height: 1.1; color: #f6e7c8; }
@@ -23,6 +23,10 @@ header p { display: none; margin: 0.6rem 0 0; font-size: 0.85rem; color: #b4c8c0
     padding: min(3.5vh, 1.75rem) 1.5rem;
     grid-template: "title . almanac" auto "controls . almanac" 1fr / var(--side) 1fr var(--side);
   }
+}
+
+@media not (min-aspect-ratio: 3/2) {
+  main > header:first-of-type { background: none; box-shadow: none; }
 }
 
 @media (min-aspect-ratio: 3/2) and (min-height: 521px) {

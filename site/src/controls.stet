@@ -45,6 +45,15 @@ pub view Controls() {
         <PaceButton pace={:fast}><Icon name={icons.rabbit}/></PaceButton>
       </div>
     </div>
+    <label>
+      <input
+        type="checkbox"
+        role="switch"
+        checked={session.has_whims}
+        on.change={session.allow_whims(checked)}
+      />
+      "Life goes on by itself"
+    </label>
   </nav>
 }
 

@@ -8,6 +8,7 @@ fn open_undrawn() -> BrowserTab {
   tab.set_gpu_drawing(false)
   tab.set_frame_rate(5)
   tab.visit("/")
+  tab.click("Life goes on by itself")
   tab
 }
 
@@ -51,6 +52,18 @@ test "a search waits while the world is paused, and is soon over when it's fast"
   tab.click("Fast")
   wait(4s)
   expect figures(tab) == "10 149 1"
+}
+
+test "things happen by themselves only while the switch is on" {
+  set_time_limit(3m)
+  tab = open_undrawn()
+  wait(15s)
+  expect figures(tab) == "10 150 0"
+
+  tab.click("Life goes on by itself")
+  wait(15s)
+  seen = tab.texts(css("dd"))
+  expect seen[0] != "10" and seen[2] != "0"
 }
 
 test "the controls fit on a phone" {

@@ -1,7 +1,7 @@
 // The four things that can be done to the ring, for when nobody has pointed at where.
 import ./layout
 import ./touch { Intent }
-import ./wheel
+import ./wheel { Hue, apart }
 import ./world { World, most_nuts }
 
 pub type Deed = dig | retire | scatter | search
@@ -9,10 +9,7 @@ pub type Deed = dig | retire | scatter | search
 // Chooses a place at random, from those where the deed can be done.
 pub fn Deed.somewhere(self, edit world: World) -> Intent {
   match self {
-    :dig => {
-      sites = List.filled_by(wheel.degrees, hue => hue).filter(hue => world.ring.has_room_at(hue))
-      :dig(world.luck.choice(sites) else return :crowded)
-    }
+    :dig => :dig(site_to_dig(edit world) else return :crowded)
     :retire if world.ring.burrows.size == 1 => :last_burrow
     :retire => :retire(world.luck.choice(world.ring.burrows.keys()) else return :nothing)
     :scatter if world.ring.nuts.size == most_nuts => :full
@@ -22,4 +19,10 @@ pub fn Deed.somewhere(self, edit world: World) -> Intent {
       :search(world.luck.choice(nuts) else return :bare)
     }
   }
+}
+
+// The roomiest of three sites, so that a keeper with a long arc is likely to get help.
+fn site_to_dig(edit world: World) -> Hue? {
+  sites = List.filled_by(wheel.degrees, hue => hue).filter(hue => world.ring.has_room_at(hue))
+  world.luck.sample(sites, min(3, sites.size)).max_by(site => apart(site, world.ring.nearest_burrow(site)))
 }

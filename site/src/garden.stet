@@ -10,7 +10,7 @@ pub data Flower { hue: Hue, at: Vec2, age: F32 = 0 }
 pub type Garden { pub readonly flowers: List<Flower> = [] }
 
 const lifetime_seconds: F32 = 420
-const room_for_flowers = 70
+const room_for_flowers = 50
 
 pub fn Garden.new() -> Garden { Garden {} }
 
@@ -51,7 +51,7 @@ test "flowers wilt in the end, and sooner when they're crowded" {
   var garden = Garden()
   for hue in 0..100 { garden.plant(hue, Vec2.zero()) }
   for _ in 0..20 { garden.step(1) }
-  expect garden.flowers.size == room_for_flowers and garden.flowers[0].hue == 30
+  expect garden.flowers.size == room_for_flowers and garden.flowers[0].hue == 50
 
   for _ in 0..400 { garden.step(1) }
   expect garden.flowers.is_empty()

@@ -8,6 +8,7 @@ import ./wheel { Hue }
 const window_width = 1000
 const window_height = 592
 
+// Opens the page, with nothing happening but what the test does.
 pub fn open_clearing() -> BrowserTab {
   tab = open_blank_tab()
   tab.add_gpu()
@@ -15,6 +16,7 @@ pub fn open_clearing() -> BrowserTab {
   tab.set_frame_rate(10)
   tab.set_gpu_drawing(false)
   tab.visit("/")
+  tab.click("Life goes on by itself")
   watch(tab, 2s)
   tab
 }

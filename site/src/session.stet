@@ -5,6 +5,7 @@ import ./deeds { Deed }
 import ./layout
 import ./touch { Intent }
 import ./wheel { Hue }
+import ./whims { Whims }
 import ./world { World, step_seconds }
 
 const first_burrows: List<Hue> = [12, 48, 70, 118, 150, 196, 222, 262, 305, 334]
@@ -27,6 +28,8 @@ pub fn first_world() -> World { World(first_burrows, first_nuts) }
 pub var world = first_world()
 pub var pace = Pace.normal
 pub var pointer: Pointer? = none
+pub var has_whims = true
+var whims = Whims()
 var unspent_seconds: F32 = step_seconds / 4
 
 pub live intent: Intent = if @pointer is some(seen) {
@@ -40,12 +43,15 @@ pub live intent: Intent = if @pointer is some(seen) {
 pub fn advance(seconds: F32) {
   @unspent_seconds += min(seconds, 0.25) * @pace.rate
   while @unspent_seconds >= step_seconds {
+    if @has_whims { @whims.step(edit @world, step_seconds) }
     @world.step()
     @unspent_seconds -= step_seconds
   }
 }
 
 pub fn set_pace(chosen: Pace) { @pace = chosen }
+
+pub fn allow_whims(is_allowed: Bool) { @has_whims = is_allowed }
 
 pub fn perform(deed: Deed) { act(deed.somewhere(edit @world)) }
 
@@ -57,6 +63,7 @@ fn act(take wanted: Intent) {
   }
 
   wanted.carry_out(edit @world)
+  @whims.stand_back()
   if @pace == :paused { @pace = :normal }
 }
 

@@ -1,0 +1,47 @@
+// What the clearing does when it's left to itself: nuts fall, searches set out, and keepers come
+// and go.
+import ./deeds { Deed }
+import ./layout
+import ./world { World }
+
+// Each field is the number of seconds until the next of its kind.
+pub type Whims { search: F32 = 0.8, windfall: F32 = 3, upheaval: F32 = 11 }
+
+// Nuts fall a little faster than they're planted, until there are about this many.
+const plenty_of_nuts = 190
+
+pub fn Whims.new() -> Whims { Whims {} }
+
+// After the viewer has acted, the ring keeps its shape for a while, so they can see what they did.
+pub fn Whims.stand_back(edit self) {
+  @upheaval = max(@upheaval, 30)
+  @search = max(@search, 5)
+}
+
+pub fn Whims.step(edit self, edit world: World, seconds: F32) {
+  if is_due(edit @search, seconds) {
+    @search = 3 + world.chance() * 3
+    Deed.search.somewhere(edit world).carry_out(edit world)
+  }
+
+  if is_due(edit @windfall, seconds) {
+    @windfall = 7 + world.chance() * 6
+    count = if world.ring.nuts.size < plenty_of_nuts { 3 } else { 1 }
+    world.scatter(layout.place(world.chance() * 360, 165), count)
+  }
+
+  if is_due(edit @upheaval, seconds) {
+    @upheaval = 16 + world.chance() * 10
+    reshaping(edit world).somewhere(edit world).carry_out(edit world)
+  }
+}
+
+fn is_due(edit countdown: F32, seconds: F32) -> Bool {
+  countdown -= seconds
+  countdown <= 0
+}
+
+// The ring drifts between 8 and 16 burrows.
+fn reshaping(edit world: World) -> Deed {
+  if world.ring.burrows.size < 9 + world.luck.below(8) { :dig } else { :retire }
+}

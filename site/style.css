@@ -1,5 +1,5 @@
 @import "stet/look";
-@palette { color: #e9b45c }
+@palette { color: #e9b45c; gray: cool }
 
 :root { --font-heading: "Iowan Old Style", Palatino, "Palatino Linotype", Georgia, serif; }
 html, body { height: 100%; overflow: hidden; background: #04100f; }

@@ -8,6 +8,7 @@ import widgets/tooltips { Tooltips }
 import ./almanac { Almanac }
 import ./art/scene { Scenery }
 import ./controls { Controls }
+import ./guide { Guide }
 import ./session
 
 var screen: HTMLCanvasElement? = none
@@ -61,6 +62,7 @@ view Page() {
     <Almanac/>
     <Controls/>
     <Hint/>
+    if guide.is_open { <Guide/> }
     <Tooltips/>
     <ToastList/>
     if @has_gpu == false {

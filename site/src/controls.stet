@@ -2,9 +2,10 @@
 import icons { Icon }
 import widgets/shortcuts { Command }
 import ./deeds { Deed }
+import ./guide
 import ./session { Pace }
 
-pub type Order = deed(Deed) | pause
+pub type Order = deed(Deed) | pause | help
 
 pub const commands: List<Command<Order>> = [
   Command { id: :deed(:dig), label: "Dig a burrow", keys: "d" },
@@ -12,12 +13,14 @@ pub const commands: List<Command<Order>> = [
   Command { id: :deed(:scatter), label: "Scatter nuts", keys: "n" },
   Command { id: :deed(:search), label: "Search for a nut", keys: "s" },
   Command { id: :pause, label: "Pause or play", keys: "p" },
+  Command { id: :help, label: "How it works", keys: "?" },
 ]
 
 pub fn obey(order: Order) {
   match order {
     :deed(deed) => session.perform(deed)
     :pause => session.set_pace(if session.pace == :paused { :normal } else { :paused })
+    :help => guide.open()
   }
 }
 
@@ -44,6 +47,14 @@ pub view Controls() {
         <PaceButton pace={:normal}><Icon name={icons.play}/></PaceButton>
         <PaceButton pace={:fast}><Icon name={icons.rabbit}/></PaceButton>
       </div>
+      <button
+        class="icon ghost"
+        aria-label="How it works"
+        data-tip="How it works"
+        on.click={obey(:help)}
+      >
+        <Icon name={icons.info}/>
+      </button>
     </div>
     <label>
       <input

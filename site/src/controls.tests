@@ -66,6 +66,16 @@ test "things happen by themselves only while the switch is on" {
   expect seen[0] != "10" and seen[2] != "0"
 }
 
+test "the guide gives the rules and the keys, and closes again" {
+  set_time_limit(3m)
+  tab = open_undrawn()
+  tab.click("How it works")
+  expect tab.has_text(css("dialog"), "the first burrow at or after its color")
+  expect tab.has_text(css("dialog"), "Scatter nuts")
+  tab.click("Back to the clearing")
+  expect tab.count(css("dialog")) == 0
+}
+
 test "the controls fit on a phone" {
   set_time_limit(3m)
   tab = open_undrawn()

@@ -1,0 +1,34 @@
+// A dialog that explains the ring's rules, and what the lines mean.
+import widgets/dialog { Dialog }
+import widgets/shortcuts { Sheet }
+import ./controls
+
+pub var is_open = false
+
+pub fn open() { @is_open = true }
+
+pub view Guide() {
+  <Dialog aria-label="How it works" on.close={@is_open = false}>
+    <div class="stack">
+      <h2 tabindex="-1" autofocus>"How it works"</h2>
+      <p>
+        "No agouti can remember every buried nut, so each looks after one arc of the color wheel. "
+        "A nut belongs to the first burrow at or after its color, going clockwise. "
+        "A new burrow takes only the nuts in its own arc, and a retiring one hands its nuts next door."
+      </p>
+      <p>
+        "A keeper knows its neighbor, and three shortcuts that reach about a half, a quarter and an "
+        "eighth of the way around. A runner asks at each door, and takes the longest that doesn't "
+        "overshoot. A nut that's searched for and found is planted, and comes up as a flower."
+      </p>
+      <ul>
+        <li class="search">"A search, in the color that it's looking for"</li>
+        <li class="sound">"A shortcut, in its keeper's color"</li>
+        <li class="outdated">"An outdated shortcut, which a scout in a white scarf will repair"</li>
+        <li class="broken">"A shortcut to a ruin, where a runner has to turn back"</li>
+      </ul>
+      <Sheet commands={controls.commands}/>
+      <button class="primary" on.click={@is_open = false}>"Back to the clearing"</button>
+    </div>
+  </Dialog>
+}

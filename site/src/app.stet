@@ -44,7 +44,10 @@ task play {
 view Page() {
   var keys = Listener()
 
-  <main class="dark" on.keydown={if @keys.press(event, controls.commands) is some(order) { controls.obey(order) }}>
+  <main
+    class="dark"
+    on.keydown={if @keys.press(event, controls.commands) is some(order) { controls.obey(order) }}
+  >
     <canvas
       role="img"
       aria-label="A moonlit clearing, where agoutis keep nuts in burrows around a color wheel."

@@ -24,5 +24,6 @@ pub fn Deed.somewhere(self, edit world: World) -> Intent {
 // The roomiest of three sites, so that a keeper with a long arc is likely to get help.
 fn site_to_dig(edit world: World) -> Hue? {
   sites = List.filled_by(wheel.degrees, hue => hue).filter(hue => world.ring.has_room_at(hue))
-  world.luck.sample(sites, min(3, sites.size)).max_by(site => apart(site, world.ring.nearest_burrow(site)))
+  world.luck.sample(sites, min(3, sites.size))
+    .max_by(site => apart(site, world.ring.nearest_burrow(site)))
 }

@@ -17,10 +17,10 @@ const first_nuts: List<Hue> = List.filled_by(150, k => k * 137 % 360)
 pub data Pointer { uv: Vec2, at: Vec2 }
 
 pub table Pace | label: Str | rate: F32 {
-  paused | "Pause" | 0
-  slow | "Slow" | 0.35
-  normal | "Play" | 1
-  fast | "Fast" | 3
+  paused       | "Pause"    | 0
+  slow         | "Slow"     | 0.35
+  normal       | "Play"     | 1
+  fast         | "Fast"     | 3
 }
 
 pub fn first_world() -> World { World(first_burrows, first_nuts) }
@@ -56,7 +56,7 @@ pub fn allow_whims(is_allowed: Bool) { @has_whims = is_allowed }
 pub fn perform(deed: Deed) { act(deed.somewhere(edit @world)) }
 
 // Nothing would be seen to happen in a paused world, so acting sets it going.
-fn act(take wanted: Intent) {
+fn act(wanted: Intent) {
   if wanted.is_refused() and wanted.hint(@world.ring) is some(reason) {
     toasts.show("{reason}.", duration: 3s)
     return

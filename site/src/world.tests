@@ -1,3 +1,4 @@
+import ./deeds { Deed }
 import ./layout
 
 fn run_for(edit world: World, seconds: Int) {
@@ -49,4 +50,71 @@ test "nuts land inside the ring, even when they're thrown from the forest, until
   world.scatter(layout.place(80, 300), most_nuts + 1)
   expect world.ring.nuts.size == most_nuts and world.nuts.bodies.size == most_nuts
   expect world.nuts.bodies.all((_, body) => body.stage is :falling(_, to, _) and to.length() < 85)
+}
+
+// After each deed, the world runs for a few tenths of a second, so the next catches it halfway.
+data Move { deed: Deed, tenths: Int where 0 <= it <= 15 }
+
+fn is_at_rest(world: World) -> Bool {
+  world.runners.is_empty()
+    and world.threads.needing_repair().is_empty()
+    and world.nuts.bodies.all((_, body) => body.stage is :hoarded)
+}
+
+// Checks the nuts that are seen against a walk around the wheel, without the ledger's help.
+fn expect_every_nut_home(world: World) {
+  expect world.nuts.bodies.size + world.ring.planted == world.ring.scattered
+  expect Set.of(world.nuts.bodies.map((_, body) => body.berth?.hollow)).size
+    == world.nuts.bodies.size
+  for _, body in world.nuts.bodies {
+    var keeper: Int = body.hue
+    while not world.ring.burrows.has(keeper) { keeper = (keeper + 1) % 360 }
+    berth = body.berth else panic("a hoarded nut has no berth")
+    expect berth.burrow == keeper and body.at == hoards.position(berth.hollow)
+  }
+}
+
+fn play(edit world: World, moves: [Move]) {
+  var searches = 0
+  for move in moves {
+    intent = move.deed.somewhere(edit world)
+    if intent is :search(_) { searches += 1 }
+    intent.carry_out(edit world)
+    for _ in 0..move.tenths * 6 { world.step() }
+  }
+
+  for _ in 0..600 {
+    run_for(edit world, 1)
+    if is_at_rest(world) { break }
+  }
+
+  expect is_at_rest(world) and world.ring.planted == searches
+  expect_every_nut_home(world)
+}
+
+test "whatever is done, every search succeeds, every nut gets home and every shortcut is repaired" (
+  moves: List<Move>,
+  seed: u8,
+) {
+  set_time_limit(3m)
+  var world = World([20, 90, 130, 200, 300], [0, 20, 21, 100, 150, 250, 299], seed: seed)
+  play(edit world, moves)
+}
+
+test "that holds when a full ring is crowded with burrows, and then cut down to one" {
+  set_time_limit(3m)
+  var world = World([0], List.filled_by(200, k => k * 137 % 360))
+  var moves = List<Move>()
+  for deed in [Deed.dig, Deed.retire] {
+    for _ in 0..30 {
+      moves.extend([
+        Move { deed, tenths: 2 },
+        Move { deed: :search, tenths: 0 },
+        Move { deed: :scatter, tenths: 0 },
+      ])
+    }
+  }
+
+  play(edit world, moves)
+  expect world.ring.burrows.size == 1
 }

@@ -7,7 +7,7 @@ button, label { pointer-events: auto; }
 .deed > :global(svg) { flex: none; width: 1.2rem; height: 1.2rem; color: #e9b45c; }
 .deed small { display: block; font-weight: 400; color: #b4c8c0; }
 label { font-size: 0.85rem; font-weight: 400; }
-.row { --gap: 0.4rem; }
+.row { --gap: 0.2rem; }
 
 @media (max-height: 520px) {
   .deeds { grid-template-columns: 1fr 1fr; }
@@ -16,7 +16,7 @@ label { font-size: 0.85rem; font-weight: 400; }
 }
 
 @media not (min-aspect-ratio: 3/2) {
-  nav { display: flex; flex-wrap: wrap; justify-content: center; align-items: center; }
+  nav { gap: 0.5rem; display: flex; flex-wrap: wrap; justify-content: center; align-items: center; }
   .deeds { flex: 1 1 20rem; grid-template-columns: repeat(auto-fit, minmax(8rem, 1fr)); }
   .deed { gap: 0.5rem; padding-inline: 0.5rem; }
 }

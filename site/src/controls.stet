@@ -1,6 +1,7 @@
 // The buttons and keys, which do by chance what a touch does by choice.
 import icons { Icon }
 import widgets/shortcuts { Command }
+import ./chimes
 import ./deeds { Deed }
 import ./guide
 import ./session { Pace }
@@ -48,7 +49,16 @@ pub view Controls() {
         <PaceButton pace={:fast}><Icon name={icons.rabbit}/></PaceButton>
       </div>
       <button
-        class="icon ghost"
+        class="icon ghost small"
+        aria-label="Chimes"
+        data-tip="Chimes"
+        aria-pressed={chimes.is_on}
+        on.click={chimes.toggle()}
+      >
+        <Icon name={if chimes.is_on { icons.volume_2 } else { icons.volume_x }}/>
+      </button>
+      <button
+        class="icon ghost small"
         aria-label="How it works"
         data-tip="How it works"
         on.click={obey(:help)}
@@ -56,14 +66,14 @@ pub view Controls() {
         <Icon name={icons.info}/>
       </button>
     </div>
-    <label>
+    <label data-tip="Nuts fall, searches set out and keepers come and go by themselves">
       <input
         type="checkbox"
         role="switch"
         checked={session.has_whims}
         on.change={session.allow_whims(checked)}
       />
-      "Life goes on by itself"
+      "Life goes on"
     </label>
   </nav>
 }

@@ -8,7 +8,7 @@ fn open_undrawn() -> BrowserTab {
   tab.set_gpu_drawing(false)
   tab.set_frame_rate(5)
   tab.visit("/")
-  tab.click("Life goes on by itself")
+  tab.click("Life goes on")
   tab
 }
 
@@ -60,7 +60,7 @@ test "things happen by themselves only while the switch is on" {
   wait(15s)
   expect figures(tab) == "10 150 0"
 
-  tab.click("Life goes on by itself")
+  tab.click("Life goes on")
   wait(15s)
   seen = tab.texts(css("dd"))
   expect seen[0] != "10" and seen[2] != "0"
@@ -74,6 +74,16 @@ test "the guide gives the rules and the keys, and closes again" {
   expect tab.has_text(css("dialog"), "Scatter nuts")
   tab.click("Back to the clearing")
   expect tab.count(css("dialog")) == 0
+}
+
+test "chimes are off until they're asked for, and the world goes on while they play" {
+  set_time_limit(3m)
+  tab = open_undrawn()
+  expect tab.attribute("Chimes", "aria-pressed") == "false"
+  tab.click("Chimes")
+  tab.click("Search")
+  wait(12s)
+  expect tab.attribute("Chimes", "aria-pressed") == "true" and figures(tab) == "10 149 1"
 }
 
 test "the controls fit on a phone" {

@@ -16,7 +16,7 @@ pub fn open_clearing() -> BrowserTab {
   tab.set_frame_rate(10)
   tab.set_gpu_drawing(false)
   tab.visit("/")
-  tab.click("Life goes on by itself")
+  tab.click("Life goes on")
   watch(tab, 2s)
   tab
 }

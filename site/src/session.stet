@@ -1,6 +1,7 @@
 // The world that this page shows, and the viewer's hand in it. It's kept here, to outlast the GPU.
 import shading { Vec2, vec2 }
 import widgets/toasts
+import ./chimes
 import ./deeds { Deed }
 import ./layout
 import ./touch { Intent }
@@ -44,6 +45,7 @@ pub fn advance(seconds: F32) {
   @unspent_seconds += min(seconds, 0.25) * @pace.rate
   while @unspent_seconds >= step_seconds {
     if @has_whims { @whims.step(edit @world, step_seconds) }
+    chimes.listen_to(@world)
     @world.step()
     @unspent_seconds -= step_seconds
   }

@@ -71,11 +71,14 @@ test "digging makes a burrow and a hoard, where the hint said that it would" {
   expect look_around(tab, place(242, 124)).any(seen => seen.is_blue())
 }
 
-test "retiring a burrow leaves a dark ruin with no keeper, and no nuts behind it" {
+test "a retired keeper trots away, and leaves a dark ruin with no nuts behind it" {
   set_time_limit(3m)
   tab = open_clearing()
   click_at(tab, door(222))
-  watch(tab, 5s)
+  watch(tab, 2s)
+  expect look_around(tab, place(222, 144) - vec2(0, 5)).any(seen => seen.is_fur())
+
+  watch(tab, 3s)
   expect not look(tab, door(222) + vec2(-2, -10.5)).is_fur()
   expect not look(tab, door(222) + vec2(0, 3)).is_blue()
   expect look_around(tab, place(222, 124)).all(seen => seen.brightness() < 110)

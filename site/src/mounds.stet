@@ -15,6 +15,7 @@ pub data Mound {
   presence: F32 = 1,
   arc: F32 = 0,
   bustle: F32 = 0,
+  seconds_retired: F32 = 0,
 }
 
 pub type Mounds { pub readonly all: List<Mound> = [] }
@@ -45,6 +46,7 @@ fn Mound.step(edit self, ring: Ring, seconds: F32) {
   @is_open = ring.burrows.has(@hue)
   @height = saturate(@height + (if @is_open { seconds } else { -seconds }) * 1.2)
   @arc = mix(@arc, if @is_open { F32(ring.arc_of(@hue).size()) } else { 0 }, seconds * 3)
+  @seconds_retired = if @is_open { 0 } else { @seconds_retired + seconds }
   @bustle = saturate(@bustle - seconds * 1.6)
 
   // A ruin stays for as long as anyone has a shortcut to it.

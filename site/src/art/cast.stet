@@ -9,8 +9,11 @@ import ../world { World }
 import ./agouti { Agouti }
 
 pub fn agoutis(world: World) -> List<Agouti> {
-  risen = world.mounds.all.filter(mound => mound.height > 0)
-  risen.map(mound => keeper(mound, F32(world.time))) + world.runners.map(running)
+  keepers = world.mounds.all.map(mound => {
+    if mound.is_open { keeper(mound, F32(world.time)) } else { retiree(mound) }
+  })
+
+  keepers.filter(agouti => agouti.opacity > 0) + world.runners.map(running)
 }
 
 // A keeper sits on its mound and faces the clearing. It nibbles now and then, and hops when a
@@ -27,6 +30,25 @@ fn keeper(mound: Mound, time: F32) -> Agouti {
     sitting: 1,
     nod: nibbling * (1 + sin(time * 17) * 0.15) + sin(time * 1.1 + door.x) * 0.2 - 0.2,
     opacity: smoothstep(0.1, 0.6, mound.height),
+  }
+}
+
+// A retired keeper steps down, and trots off into the forest.
+fn retiree(mound: Mound) -> Agouti {
+  time = mound.seconds_retired
+  pace = smoothstep(0.2, 0.7, time)
+  distance = time * pace * 22
+  away = layout.place(F32(mound.hue), 1)
+  Agouti {
+    at: layout.door(mound.hue) + away * distance - vec2(0, smoothstep(0, 1, mound.height) * 7.2),
+    scarf: color_of(F32(mound.hue)),
+    size: 0.92,
+    facing: if away.x < 0 { -1 } else { 1 },
+    tilt: away.y * pace * 0.7,
+    stride: distance * 0.5,
+    pace: pace * 0.7,
+    sitting: 1 - pace,
+    opacity: smoothstep(3.6, 2.4, time),
   }
 }
 

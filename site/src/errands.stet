@@ -6,7 +6,7 @@ import ./runner { Runner }
 import ./wheel { Hue }
 import ./world { World }
 
-// When this many runners are out, fallen nuts wait their turn.
+// When this many runners are carrying nuts to their keepers, other fallen nuts wait their turn.
 const most_porters = 14
 
 pub fn step(edit world: World, seconds: F32) {
@@ -24,7 +24,7 @@ pub fn step(edit world: World, seconds: F32) {
 
 // The nearest burrow sends someone to pick up a fallen nut, and take it to its keeper.
 fn send_porter(edit world: World) {
-  if world.runners.size >= most_porters { return }
+  if world.runners.count(runner => runner.errand is :file(_)) >= most_porters { return }
   for id, body in world.nuts.bodies {
     if body.stage is not :lying or world.is_spoken_for(id) { continue }
     var porter = Runner(:file(id), body.hue, world.burrow_near(body.at))

@@ -96,3 +96,11 @@ test "only one runner is sent for a nut" {
   world.search(0)
   expect world.runners.size == 1
 }
+
+test "a crowd of searches doesn't keep a fallen nut waiting" {
+  var world = World([0, 100, 200], List.filled(30, 50))
+  for nut in 0..30 { world.search(nut) }
+  world.scatter(vec2(0, 0), 1)
+  run_for(edit world, 2)
+  expect world.runners.any(runner => runner.errand == :file(30))
+}

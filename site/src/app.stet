@@ -52,7 +52,7 @@ view Page() {
       role="img"
       aria-label="A moonlit clearing, where agoutis keep nuts in burrows around a color wheel."
       on.mount={@screen = element}
-      on.pointerdown={session.point(event)}
+      on.pointerdown={session.press(event)}
       on.pointermove={session.point(event)}
       on.pointerup={session.release(event)}
       on.pointercancel={session.leave()}

@@ -2,8 +2,9 @@ import test_tabs { BrowserTab, css, open_blank_tab, wait }
 
 with test_tabs
 
-fn open_undrawn() -> BrowserTab {
+fn open_undrawn(has_touch_screen: Bool = false) -> BrowserTab {
   tab = open_blank_tab()
+  if has_touch_screen { tab.add_touch_screen() }
   tab.add_gpu()
   tab.set_gpu_drawing(false)
   tab.set_frame_rate(5)
@@ -84,6 +85,31 @@ test "chimes are off until they're asked for, and the world goes on while they p
   tab.click("Search")
   wait(12s)
   expect tab.attribute("Chimes", "aria-pressed") == "true" and figures(tab) == "10 149 1"
+}
+
+test "a press that began on a button does nothing where it's let go" {
+  set_time_limit(3m)
+  tab = open_undrawn()
+  tab.resize(1000, 592)
+  tab.hover("Dig")
+  tab.pointer_down()
+  tab.point_at(css("canvas"), 500.0, 296.0)
+  tab.pointer_up()
+  expect figures(tab) == "10 150 0"
+}
+
+test "a finger sees the hint while it rests, and acts when it's lifted" {
+  set_time_limit(3m)
+  tab = open_undrawn(has_touch_screen: true)
+  tab.resize(370, 800)
+  wait(2s)
+
+  // In a window this narrow, the ring's radius is 125 pixels. This is its rightmost point.
+  tab.finger_down(css("canvas"), 310.0, 400.0)
+  expect tab.texts(css(".hint")) == ["Dig here, and take 8 nuts from Fern"]
+  expect figures(tab) == "10 150 0"
+  tab.finger_up()
+  expect figures(tab) == "11 150 0" and tab.count(css(".hint")) == 0
 }
 
 test "the controls fit on a phone" {

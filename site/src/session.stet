@@ -30,6 +30,7 @@ pub var world = first_world()
 pub var pace = Pace.normal
 pub var pointer: Pointer? = none
 pub var has_whims = true
+var is_pressed = false
 var whims = Whims()
 var unspent_seconds: F32 = step_seconds / 4
 
@@ -76,11 +77,16 @@ pub fn point(event: PointerEvent) {
   @pointer = Pointer { uv, at: camera.top_left + uv * camera.size }
 }
 
+pub fn press(event: PointerEvent) {
+  point(event)
+  @is_pressed = event.button == 0
+}
+
 // A touch acts when it's let go, so a finger can rest on something to see what would happen.
 pub fn release(event: PointerEvent) {
   point(event)
-  if event.button == 0 { act(@intent) }
+  if replace(edit @is_pressed, false) { act(@intent) }
   if event.touch { leave() }
 }
 
-pub fn leave() { @pointer = none }
+pub fn leave() { (@pointer, @is_pressed) = (none, false) }

@@ -170,6 +170,55 @@ test "the almanac counts the ring, and says what moved" {
   ]
 }
 
+test "hovering shows a ghost of the burrow, and brightens only the nuts that would move" {
+  set_time_limit(3m)
+  tab = open_clearing()
+  nuts = session.first_world().nuts.bodies.values()
+  leaving = nuts.first_where(body => 222 < body.hue <= 230) else panic("no nut would leave")
+  staying = nuts.first_where(body => 255 < body.hue <= 262) else panic("no nut would stay")
+  places = [door(242) + vec2(0, -6), leaving.at, staying.at]
+  before = places.map(at => look(tab, at).g)
+
+  point_at(tab, door(242))
+  watch(tab, 200ms)
+  after = places.map(at => look(tab, at).g)
+  expect after[0] != before[0] and look(tab, places[0]).g > look(tab, places[0]).b
+  expect after[1] > before[1] + 15 and (after[2] - before[2]).abs() < 8
+}
+
+test "a shortcut that a new burrow has outdated is dashed in white" {
+  set_time_limit(3m)
+  tab = open_clearing()
+
+  // Halfway around from 262 is 82, whose keeper was at 118.
+  click_at(tab, door(90))
+  watch(tab, 1s)
+  dashes = look_along(tab, door(262), door(118), 12).map(seen => min(seen.r, min(seen.g, seen.b)))
+  expect dashes.any(whiteness => whiteness > 130) and dashes.any(whiteness => whiteness < 70)
+}
+
+test "a beacon closes in on a nut that's sought" {
+  set_time_limit(3m)
+  tab = open_clearing()
+  nuts = session.first_world().nuts.bodies.values()
+  sought = nuts.max_by(body => body.at.x) else panic("there are no nuts")
+  beside = List.filled_by(10, k => sought.at + vec2(3.5 + F32(k) / 2, 0))
+  expect beside.all(at => look(tab, at).brightness() < 130)
+
+  click_at(tab, sought.at)
+  watch(tab, 1400ms)
+  expect beside.any(at => look(tab, at).brightness() > 170)
+}
+
+test "the world is still there after the GPU has been taken away" {
+  set_time_limit(3m)
+  tab = open_clearing()
+  click_at(tab, door(242))
+  tab.lose_gpu(missing_for: 1s)
+  watch(tab, 8s)
+  expect look(tab, door(242) + vec2(-2, -10.5)).is_fur()
+}
+
 test "a browser without a GPU is told so" {
   tab = open_tab("/")
   wait(100ms)

@@ -1,5 +1,6 @@
 import shading { vec2 }
 import test_tabs { css, open_tab, wait }
+import ./art/forest
 import ./layout { door, place }
 import ./looking {
   click_at, look, look_across, look_along, look_around, open_clearing, point_at, watch,
@@ -18,11 +19,15 @@ test "the wheel runs clockwise from red through green to blue, on dark moss" {
   expect 20 < moss.brightness() < 110 and moss.g > moss.r
 }
 
-test "a doorway is lit in its burrow's color, and its arc's ribbon leads up to it" {
+test "a mound's doorway is lit in its color, and its arc's ribbon leads up to it" {
   set_time_limit(3m)
   tab = open_clearing()
   expect look(tab, door(12) + vec2(0, 3)).is_red()
   expect look(tab, door(118) + vec2(0, 3)).is_green()
+
+  // The mound's moss covers the red leaves of the wheel.
+  moss = look(tab, door(12) + vec2(-5, -4.5))
+  expect moss.g > moss.r + 20
 
   // The wheel is yellow at 95 degrees, but that's in the arc of the green burrow at 118.
   expect look(tab, place(95, 92.6)).is_green()
@@ -52,11 +57,15 @@ test "a faint thread follows each shortcut" {
   expect look_across(tab, on_thread).any(seen => seen.r > look(tab, on_thread + vec2(3, 0)).r + 30)
 }
 
-test "leaves stand out from the dark floor of the forest" {
+test "leaves and fireflies stand out from the dark floor of the forest" {
   set_time_limit(3m)
   tab = open_clearing()
   greens = List.filled_by(12, k => look(tab, vec2(165 + F32(k) * 2, 8)).g)
   expect greens.any(green => green > 75) and greens.any(green => green < 45)
+
+  in_view = forest.fireflies(1.9).filter(fly => fly.at.x.abs() < 240 and fly.at.y.abs() < 140)
+  brightest = in_view.max_by(fly => fly.color.r) else panic("no firefly is in view")
+  expect look_around(tab, brightest.at).any(seen => seen.r > 170 and seen.g > 170)
 }
 
 test "digging makes a burrow and a hoard, where the hint said that it would" {

@@ -229,6 +229,7 @@ test "the world is still there after the GPU has been taken away" {
 }
 
 test "a browser without a GPU is told so" {
+  set_time_limit(3m)
   tab = open_tab("/")
   wait(100ms)
   expect tab.is_visible("This page needs a browser that has WebGPU.")

@@ -1,9 +1,10 @@
 // The ring's ledger: which burrows are open, which shortcuts they know, and whose each nut is.
 // Other modules can only change a Ring through these methods, so its rules hold whatever they do.
-import ./shortcuts { Reach, Shortcuts }
+import ./shortcuts { Reach, Shortcuts, rightful_aim }
 import ./wheel { Arc, Hue, apart, clockwise }
 
-// Burrows need this many degrees between them, so that their mounds don't overlap.
+// Burrows need this many degrees between them, so that their mounds don't overlap. The claims
+// spell the number out, so that they'd notice a change to it.
 pub const elbow_room = 15
 
 pub type NutId = Size
@@ -25,7 +26,7 @@ pub type Ring {
   // There's always a burrow, and no two are crowded together.
   claim @burrows.size >= 1
   claim every a, _ in @burrows {
-    every b, _ in @burrows { a == b or apart(a, b) >= elbow_room }
+    every b, _ in @burrows { a == b or apart(a, b) >= 15 }
   }
 
 // Whether `burrow` is the first that's met, going clockwise from `hue`.
@@ -75,7 +76,7 @@ pub fn Ring.has_room_at(self, hue: Hue) -> Bool {
 
 // Opens a burrow, which takes over the nuts in its arc. Returns false if there's no room for it.
 pub fn Ring.dig(edit self, hue: Hue) -> Bool {
-  claim result == every burrow, _ in old @burrows { apart(burrow, hue) >= elbow_room }
+  claim result == every burrow, _ in old @burrows { apart(burrow, hue) >= 15 }
   claim if not result { identical(self, old self) }
   claim if result {
     every h: Hue { @burrows.has(h) == (h == hue or (old @burrows).has(h)) }
@@ -149,7 +150,11 @@ pub fn Ring.plant(edit self, id: NutId) {
 // Digging and retiring tell nobody but the neighbors, so other keepers' shortcuts go out of date.
 
 // The burrow that a shortcut ought to lead to.
-pub fn Ring.right_end(self, burrow: Hue, reach: Reach) -> Hue { @keeper_of(reach.aim_from(burrow)) }
+pub fn Ring.right_end(self, burrow: Hue, reach: Reach) -> Hue {
+  claim is_first_from(rightful_aim(burrow, reach), result, @burrows)
+
+  @keeper_of(reach.aim_from(burrow))
+}
 
 // Points one shortcut at the first burrow that's at least its reach away.
 pub fn Ring.repair(edit self, burrow: Hue, reach: Reach) {
@@ -157,7 +162,7 @@ pub fn Ring.repair(edit self, burrow: Hue, reach: Reach) {
   claim every other, known in old @burrows { other == burrow or @burrows.get(other) == known }
   claim if (old @burrows).get(burrow) is some(before) {
     @burrows.get(burrow) is some(now)
-      and is_first_from((burrow + reach.degrees) % 360, now.end(reach), @burrows)
+      and is_first_from(rightful_aim(burrow, reach), now.end(reach), @burrows)
       and every other: Reach { other == reach or now.end(other) == before.end(other) }
   }
 

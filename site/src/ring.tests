@@ -30,6 +30,18 @@ test "a burrow needs elbow room, and the last one stays" {
   expect ring.dig(350) and ring.dig(20)
 }
 
+test "a repair finds a burrow that's exactly its reach away, and passes one that's a degree short" {
+  var exact = ring_of([300, 345, 30, 120, 200], [])
+  var short = ring_of([300, 344, 10, 29, 60, 119, 200], [])
+  for reach in Reach.all {
+    exact.repair(300, reach)
+    short.repair(300, reach)
+  }
+
+  expect exact.burrows[300] == Shortcuts { half: 120, quarter: 30, eighth: 345 }
+  expect short.burrows[300] == Shortcuts { half: 200, quarter: 60, eighth: 10 }
+}
+
 type Change = dig(Hue) | retire(near: Hue) | scatter(Hue) | plant(u8)
 
 test "after any changes, walking clockwise from a nut's color leads to its keeper" (

@@ -7,7 +7,21 @@ pub table Reach | degrees: Hue {
   eighth        | 45
 }
 
-pub fn Reach.aim_from(self, burrow: Hue) -> Hue { wheel.turned(burrow, @degrees) }
+// Where the spec has a shortcut aim. Claims use this and not the table, so that they'd notice a slip
+// in it.
+pub spec fn rightful_aim(burrow: Hue, reach: Reach) -> Hue {
+  match reach {
+    :half => (burrow + 360 / 2) % 360
+    :quarter => (burrow + 360 / 4) % 360
+    :eighth => (burrow + 360 / 8) % 360
+  }
+}
+
+pub fn Reach.aim_from(self, burrow: Hue) -> Hue {
+  claim result == rightful_aim(burrow, self)
+
+  wheel.turned(burrow, @degrees)
+}
 
 // Each end is where a burrow was when the keeper last heard. It may have retired since.
 pub data Shortcuts { half: Hue, quarter: Hue, eighth: Hue }

@@ -7,7 +7,7 @@ pub type Hue = Int where 0 <= it < degrees
 
 // How far it is from one hue to another, going clockwise.
 pub fn clockwise(from: Hue, to: Hue) -> Hue {
-  claim (from + result) % degrees == to
+  claim (from + result) % 360 == to
 
   if from <= to { to - from } else { to - from + degrees }
 }
@@ -20,7 +20,11 @@ pub fn turned(hue: Hue, amount: Hue) -> Hue {
 }
 
 // How far apart two hues are, by the shorter way around.
-pub fn apart(a: Hue, b: Hue) -> Hue { min(clockwise(a, b), clockwise(b, a)) }
+pub fn apart(a: Hue, b: Hue) -> Hue {
+  claim result == min((a - b).abs(), 360 - (a - b).abs())
+
+  min(clockwise(a, b), clockwise(b, a))
+}
 
 // An arc leaves out the hue that it starts after, and includes its end. If those are the same, it's
 // the whole wheel.

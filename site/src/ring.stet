@@ -28,6 +28,18 @@ pub type Ring {
   claim every a, _ in @burrows {
     every b, _ in @burrows { a == b or apart(a, b) >= 15 }
   }
+  // Only planting takes a nut away, and nothing changes its color.
+  claim every method except [plant] {
+    @planted == old @planted and every id, nut in old @nuts { @nuts.get(id)?.hue == nut.hue }
+  }
+  // Only digging and retiring open or close a burrow, and so only they can move a nut.
+  claim every method except [dig, retire] {
+    every hue: Hue { @burrows.has(hue) == (old @burrows).has(hue) }
+  }
+  // A keeper's shortcuts change only when one is repaired, or it hears of a dead end.
+  claim every method except [repair, forget] {
+    every burrow, known in old @burrows { not @burrows.has(burrow) or @burrows[burrow] == known }
+  }
 
 // Whether `burrow` is the first that's met, going clockwise from `hue`.
 pub spec fn is_first_from(hue: Hue, burrow: Hue, burrows: Map<Hue, Shortcuts>) -> Bool {
@@ -36,6 +48,9 @@ pub spec fn is_first_from(hue: Hue, burrow: Hue, burrows: Map<Hue, Shortcuts>) -
 }
 
 pub fn Ring.new(first_burrow: Hue) -> Ring {
+  claim result.burrows.size == 1 and result.scattered == 0
+  claim result.burrows.get(first_burrow) is some(known) and known.all_lead_to(first_burrow)
+
   Ring { burrows: Map.of_pairs([(first_burrow, Shortcuts.all_to(first_burrow))]) }
 }
 
@@ -91,6 +106,11 @@ pub fn Ring.dig(edit self, hue: Hue) -> Bool {
 
   claim @nuts.size == old @nuts.size
 
+  // The newcomer's shortcuts all lead next door, which is never back to itself.
+  claim if result {
+    @burrows[hue].all_lead_to(@next_door(hue)) and @next_door(hue) != hue
+  }
+
   if not @has_room_at(hue) { return false }
   (arc, neighbor) = (@arc_of(hue), @keeper_of(hue))
   for _, edit nut in @nuts {
@@ -131,6 +151,7 @@ pub fn Ring.retire(edit self, burrow: Hue) -> Bool {
 pub fn Ring.scatter(edit self, hue: Hue) -> NutId {
   claim not (old @nuts).has(result) and @nuts.get(result)?.hue == hue
   claim every id, nut in old @nuts { @nuts.get(id) == nut }
+  claim @nuts.size == old @nuts.size + 1 and identical(@burrows, old @burrows)
 
   id = @scattered
   @nuts[id] = Nut { hue, keeper: @keeper_of(hue) }
@@ -142,6 +163,8 @@ pub fn Ring.scatter(edit self, hue: Hue) -> NutId {
 pub fn Ring.plant(edit self, id: NutId) {
   claim not @nuts.has(id)
   claim every other, nut in old @nuts { other == id or @nuts.get(other) == nut }
+  claim @scattered == old @scattered and identical(@burrows, old @burrows)
+  claim @planted == old @planted + (if (old @nuts).has(id) { 1 } else { 0 })
 
   if @nuts.swap_remove(id) is not none { @planted += 1 }
 }
@@ -173,6 +196,14 @@ pub fn Ring.repair(edit self, burrow: Hue, reach: Reach) {
 // A keeper who hears of a dead end sends runners next door instead, until it learns a better way.
 pub fn Ring.forget(edit self, burrow: Hue, dead_end: Hue) {
   claim identical(@nuts, old @nuts) and @burrows.size == old @burrows.size
+  claim every other, known in old @burrows { other == burrow or @burrows.get(other) == known }
+  claim if (old @burrows).get(burrow) is some(before) {
+    @burrows.get(burrow) is some(now) and every reach: Reach {
+      now.end(reach)
+        == if before.end(reach) == dead_end { @next_door(burrow) } else { before.end(reach) }
+    }
+  }
+
   claim if @burrows.get(burrow) is some(known) and not @burrows.has(dead_end) {
     every reach: Reach { known.end(reach) != dead_end }
   }

@@ -42,6 +42,28 @@ test "a repair finds a burrow that's exactly its reach away, and passes one that
   expect short.burrows[300] == Shortcuts { half: 200, quarter: 60, eighth: 10 }
 }
 
+test "a newcomer's shortcuts all lead next door, and nobody else's change" {
+  var ring = ring_of([40, 100, 250], [])
+  for reach in Reach.all { ring.repair(40, reach) }
+  before = ring.burrows
+  expect ring.dig(300)
+  expect ring.burrows[300] == Shortcuts { half: 40, quarter: 40, eighth: 40 }
+  expect before.all((burrow, known) => ring.burrows[burrow] == known)
+}
+
+test "hearing of a dead end sends that keeper's shortcuts to it next door, and no others" {
+  var ring = ring_of([40, 60, 100, 250], [])
+  for reach in Reach.all {
+    ring.repair(40, reach)
+    ring.repair(100, reach)
+  }
+
+  expect ring.retire(250)
+  ring.forget(40, 250)
+  expect ring.burrows[40] == Shortcuts { half: 60, quarter: 60, eighth: 100 }
+  expect ring.burrows[100] == Shortcuts { half: 40, quarter: 250, eighth: 250 }
+}
+
 type Change = dig(Hue) | retire(near: Hue) | scatter(Hue) | plant(u8)
 
 test "after any changes, walking clockwise from a nut's color leads to its keeper" (

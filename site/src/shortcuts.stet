@@ -30,6 +30,10 @@ pub fn Shortcuts.all_to(end: Hue) -> Shortcuts {
   Shortcuts { half: end, quarter: end, eighth: end }
 }
 
+pub spec fn Shortcuts.all_lead_to(self, end: Hue) -> Bool {
+  @half == end and @quarter == end and @eighth == end
+}
+
 pub fn Shortcuts.end(self, reach: Reach) -> Hue {
   match reach {
     :half => @half

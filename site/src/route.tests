@@ -52,14 +52,14 @@ test "a shortcut leads to a retired burrow until the keeper hears of it" {
   expect stops(ring, 0, 240) == [100, 250]
 }
 
-test "on a settled ring, any color is at most six hops away" (
+test "on a settled ring, any color is at most five hops away" (
   others: List<Hue>,
   start: Hue,
   target: Hue,
 ) {
   ring = settled([start] + others)
   way = stops(ring, start, target)
-  expect way.size <= 6 and (way.last() else start) == ring.keeper_of(target)
+  expect way.size <= 5 and (way.last() else start) == ring.keeper_of(target)
 }
 
 test "a shortcut that ends short of next door can only lead to a ruin, so it isn't taken" {

@@ -7,8 +7,8 @@ pub table Reach | degrees: Hue {
   eighth        | 45
 }
 
-// Where the spec has a shortcut aim. Claims use this and not the table, so that they'd notice a slip
-// in it.
+// Where the spec has a shortcut aim. Claims use this and not the table, so that they'd notice a
+// slip in it.
 pub spec fn rightful_aim(burrow: Hue, reach: Reach) -> Hue {
   match reach {
     :half => (burrow + 360 / 2) % 360

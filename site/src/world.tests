@@ -1,5 +1,7 @@
 import ./deeds { Deed }
 import ./layout
+import ./onlooker { Onlooker, Sight }
+import ./touch { Intent }
 
 fn run_for(edit world: World, seconds: Int) {
   for _ in 0..seconds * 60 { world.step() }
@@ -53,7 +55,18 @@ test "nuts land inside the ring, even when they're thrown from the forest, until
 }
 
 // After each deed, the world runs for a few tenths of a second, so the next catches it halfway.
-data Move { deed: Deed, tenths: Int where 0 <= it <= 15 }
+data Move { deed: Deed, tenths: Int where 0 <= it <= 15, site: Site = :roomy }
+
+// Where to dig. The button picks a roomy place, but a touch can pick any, even the latest ruin.
+type Site = roomy | at(Hue) | ruin
+
+fn Move.intent(self, edit world: World, ruin: Hue) -> Intent {
+  match (@deed, @site) {
+    (:dig, :at(hue)) => :dig(hue)
+    (:dig, :ruin) => :dig(ruin)
+    else => @deed.somewhere(edit world)
+  }
+}
 
 fn is_at_rest(world: World) -> Bool {
   world.runners.is_empty()
@@ -74,22 +87,25 @@ fn expect_every_nut_home(world: World) {
   }
 }
 
-fn play(edit world: World, moves: [Move]) {
-  var searches = 0
+// The onlooker checks each frame on the way, and this checks where everything ends up.
+fn play(edit onlooker: Onlooker, moves: [Move]) {
+  var searches = 0, ruin: Hue = 0
   for move in moves {
-    intent = move.deed.somewhere(edit world)
+    intent = move.intent(edit onlooker.world, ruin)
     if intent is :search(_) { searches += 1 }
-    intent.carry_out(edit world)
-    for _ in 0..move.tenths * 6 { world.step() }
+    if intent is :retire(burrow) { ruin = burrow }
+    onlooker.act(intent)
+    for _ in 0..move.tenths * 6 { onlooker.step() }
   }
 
   for _ in 0..600 {
-    run_for(edit world, 1)
-    if is_at_rest(world) { break }
+    for _ in 0..60 { onlooker.step() }
+    if is_at_rest(onlooker.world) { break }
   }
 
-  expect is_at_rest(world) and world.ring.planted == searches
-  expect_every_nut_home(world)
+  expect is_at_rest(onlooker.world) and onlooker.world.ring.planted == searches
+  expect onlooker.is_up_to_date()
+  expect_every_nut_home(onlooker.world)
 }
 
 test "whatever is done, every search succeeds, every nut gets home and every shortcut is repaired" (
@@ -97,13 +113,13 @@ test "whatever is done, every search succeeds, every nut gets home and every sho
   seed: u8,
 ) {
   set_time_limit(3m)
-  var world = World([20, 90, 130, 200, 300], [0, 20, 21, 100, 150, 250, 299], seed: seed)
-  play(edit world, moves)
+  var onlooker = Onlooker([20, 90, 130, 200, 300], [0, 20, 21, 100, 150, 250, 299], seed: seed)
+  play(edit onlooker, moves)
 }
 
 test "that holds when a full ring is crowded with burrows, and then cut down to one" {
   set_time_limit(3m)
-  var world = World([0], List.filled_by(200, k => k * 137 % 360))
+  var onlooker = Onlooker([0], List.filled_by(200, k => k * 137 % 360))
   var moves = List<Move>()
   for deed in [Deed.dig, Deed.retire] {
     for _ in 0..30 {
@@ -115,6 +131,24 @@ test "that holds when a full ring is crowded with burrows, and then cut down to 
     }
   }
 
-  play(edit world, moves)
-  expect world.ring.burrows.size == 1
+  play(edit onlooker, moves)
+  expect onlooker.world.ring.burrows.size == 1
+}
+
+test "that holds in a long, busy run, in which runners meet everything that they can" {
+  set_time_limit(3m)
+  var onlooker = Onlooker(List.filled_by(12, k => k * 30), List.filled_by(60, k => k * 137 % 360))
+  var moves = List<Move>()
+  for round in 0..24 {
+    moves.extend([
+      Move { deed: :search, tenths: 0 },
+      Move { deed: :search, tenths: 3 },
+      Move { deed: :retire, tenths: round % 4 * 5 },
+      Move { deed: :scatter, tenths: 15 },
+      Move { deed: :dig, tenths: 10, site: if round % 2 == 0 { :ruin } else { :roomy } },
+    ])
+  }
+
+  play(edit onlooker, moves)
+  expect Sight.all.filter(sight => not onlooker.sights.has(sight)).is_empty()
 }

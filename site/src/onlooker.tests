@@ -1,0 +1,141 @@
+// An onlooker runs a world for a test, and checks every frame of it against a plain ring. It keeps
+// that ring up to date from the deeds, and from what it sees the runners do.
+import ./layout { door }
+import ./plain_ring { PlainRing }
+import ./runner { Errand, Runner }
+import ./shortcuts { Reach }
+import ./touch { Intent }
+import ./wheel { Hue }
+import ./world { World }
+
+// What has been seen and checked, so that a test can tell that it has tried each.
+pub type Sight =
+  | porter_hop
+  | searcher_hop
+  | scout_hop
+  | turning_back
+  | asking_an_heir
+  | repair
+
+pub type Onlooker { pub world: World, plain: PlainRing, pub readonly sights: Set<Sight> = Set() }
+
+pub fn Onlooker.new(burrows: [Hue], stock: [Hue], seed: Int = 1) -> Onlooker {
+  Onlooker { world: World(burrows, stock, seed: seed), plain: PlainRing(burrows) }
+}
+
+pub fn Onlooker.act(edit self, intent: Intent) {
+  intent.carry_out(edit @world)
+  match intent {
+    :dig(hue) => @plain.dig(hue)
+    :retire(burrow) => @plain.retire(burrow)
+    else => {}
+  }
+
+  @plain.expect_same_as(@world.ring)
+}
+
+pub fn Onlooker.step(edit self) {
+  before = copy @world
+  @world.step()
+  @watch_runners(before)
+  @plain.expect_same_as(@world.ring)
+}
+
+pub fn Onlooker.is_up_to_date(self) -> Bool {
+  @world.ring.burrows.all((burrow, _) => Reach.all.all(reach => @plain.is_right(burrow, reach)))
+}
+
+// ## Runners
+
+// Runners take their turns in order, so one may use a shortcut that another has just repaired.
+fn Onlooker.watch_runners(edit self, before: World) {
+  runners = copy @world.runners
+  expect Set.of(runners.map(runner => runner.errand)).size == runners.size
+  for was in before.runners {
+    expect was.leg is :done or runners.any(now => now.errand == was.errand)
+  }
+
+  earlier = runners.map(now => {
+    before.runners.first_where(was => was.errand == now.errand) else @as_it_set_out(now)
+  })
+
+  var hops = List<(Hue, Hue)>()
+  for k, now in runners {
+    was = earlier[k]
+    expect (now.at - was.at).length() < 1.5
+    if now.leg == was.leg { continue }
+    if was.leg is :hop(from, to) { hops.push((from, to)) }
+    @watch_arrival(was, now, @target_of(now.errand, before))
+  }
+
+  expect @world.chords.filter(chord => chord.life == 1).map(chord => (chord.from, chord.to))
+    == hops.map(((from, to)) => (door(from), door(to)))
+}
+
+// A scout is sent only for a shortcut that's wrong, and asks its own keeper the way at once.
+fn Onlooker.as_it_set_out(self, runner: Runner) -> Runner {
+  :scout(home, reach) = runner.errand else {
+    expect runner.errand is :file(nut) and runner.leg is :fetch(fetched, _) and fetched == nut
+    return runner
+  }
+
+  expect not @plain.is_right(home, reach)
+  Runner { ..runner, leg: :approach(home), at: door(home) }
+}
+
+fn Onlooker.target_of(self, errand: Errand, before: World) -> Hue? {
+  match errand {
+    :file(nut) | :search(nut) => before.nuts.bodies.get(nut)?.hue
+    :scout(home, reach) => plain_ring.aim(home, reach)
+  }
+}
+
+// The runner has just finished the leg that it was on, and has chosen the next.
+fn Onlooker.watch_arrival(edit self, was: Runner, now: Runner, target: Hue?) {
+  match was.leg {
+    :hop(from, ruin) if not @plain.is_open(ruin) => {
+      expect now.at == door(ruin) and now.leg == :retreat(ruin, from)
+      @sights.add(:turning_back)
+    }
+    :hop(_, burrow) | :approach(burrow) => @watch_door(now, burrow, target)
+    :retreat(ruin, burrow) => {
+      // If someone has dug there again meanwhile, it's no longer a dead end.
+      if not @plain.is_open(ruin) { @plain.forget(burrow, ruin) }
+      @watch_door(now, burrow, target)
+    }
+    :fetch(_, _) if now.leg is :approach(burrow) => @expect_nearest(now, burrow)
+    :fetch(nut, _) => expect now.errand == :search(nut) and now.leg is :sow(_, _)
+    :sow(_, _) => expect now.leg is :homeward(_)
+    :homeward(_) | :done => expect now.leg is :done
+  }
+}
+
+// Doors are compared to the nearest degree, which is a little under two units.
+fn Onlooker.expect_nearest(self, runner: Runner, burrow: Hue) {
+  distance = (door(burrow) - runner.at).length()
+  expect @world.ring.burrows.all((other, _) => (door(other) - runner.at).length() > distance - 2)
+}
+
+fn Onlooker.watch_door(edit self, runner: Runner, burrow: Hue, target: Hue?) {
+  color = target else panic("a runner is asking after a nut that has gone")
+  expect runner.at == door(burrow)
+  if not @plain.is_open(burrow) {
+    expect runner.leg == :approach(@plain.keeper_of(burrow))
+    @sights.add(:asking_an_heir)
+  } else if @plain.keeper_of(color) != burrow {
+    expect runner.leg == :hop(burrow, @plain.longest_way(burrow, color))
+    @sights.add(match runner.errand {
+      :file(_) => :porter_hop
+      :search(_) => :searcher_hop
+      :scout(_, _) => :scout_hop
+    })
+  } else if runner.errand is :search(nut) {
+    expect runner.leg == :approach(burrow) or runner.leg == :fetch(nut, @world.nuts.bodies[nut].at)
+  } else {
+    expect runner.leg is :done
+    if runner.errand is :scout(home, reach) {
+      @plain.repair(home, reach)
+      @sights.add(:repair)
+    }
+  }
+}

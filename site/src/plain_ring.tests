@@ -1,0 +1,76 @@
+// A slow, plain ring for tests to compare with. It finds everything by walking around the wheel a
+// degree at a time, and shares no code with the ledger or the runners.
+import ./ring { Ring }
+import ./shortcuts { Reach }
+import ./wheel { Hue }
+
+// Each burrow has the ends of its shortcuts: the half, the quarter and the eighth.
+pub type PlainRing { burrows: Map<Hue, List<Hue>> }
+
+// A ring whose shortcuts are all up to date.
+pub fn PlainRing.new(burrows: [Hue]) -> PlainRing {
+  var plain = PlainRing { burrows: Map.of(burrows, burrow => (burrow, List.filled(3, burrow))) }
+  for burrow in burrows {
+    for reach in Reach.all { plain.repair(burrow, reach) }
+  }
+
+  plain
+}
+
+pub fn aim(burrow: Hue, reach: Reach) -> Hue { (burrow + [180, 90, 45][Int(reach)]) % 360 }
+
+pub fn PlainRing.is_open(self, burrow: Hue) -> Bool { @burrows.has(burrow) }
+
+pub fn PlainRing.keeper_of(self, hue: Hue) -> Hue {
+  var at = hue
+  while not @is_open(at) { at = (at + 1) % 360 }
+  at
+}
+
+fn PlainRing.next_door(self, burrow: Hue) -> Hue { @keeper_of((burrow + 1) % 360) }
+
+pub fn PlainRing.is_right(self, burrow: Hue, reach: Reach) -> Bool {
+  @burrows[burrow][Int(reach)] == @keeper_of(aim(burrow, reach))
+}
+
+// The last way that's passed on a walk to the target, counting from next door.
+pub fn PlainRing.longest_way(self, here: Hue, target: Hue) -> Hue {
+  neighbor = @next_door(here)
+  var at = here, way = neighbor, is_past_neighbor = false
+  while at != target {
+    at = (at + 1) % 360
+    if at == neighbor { is_past_neighbor = true }
+    if is_past_neighbor and @burrows[here].has(at) { way = at }
+  }
+
+  way
+}
+
+pub fn PlainRing.dig(edit self, hue: Hue) {
+  for step in -14..=14 {
+    if @is_open((hue + 360 + step) % 360) { return }
+  }
+
+  @burrows[hue] = List.filled(3, @next_door(hue))
+}
+
+pub fn PlainRing.retire(edit self, burrow: Hue) {
+  if @burrows.size > 1 { _ = @burrows.swap_remove(burrow) }
+}
+
+pub fn PlainRing.repair(edit self, burrow: Hue, reach: Reach) {
+  if @is_open(burrow) { @burrows[burrow][Int(reach)] = @keeper_of(aim(burrow, reach)) }
+}
+
+pub fn PlainRing.forget(edit self, burrow: Hue, ruin: Hue) {
+  if not @is_open(burrow) { return }
+  neighbor = @next_door(burrow)
+  @burrows[burrow] = @burrows[burrow].map(end => if end == ruin { neighbor } else { end })
+}
+
+pub fn PlainRing.expect_same_as(self, ring: Ring) {
+  expect ring.burrows.size == @burrows.size
+  for burrow, known in ring.burrows {
+    expect @burrows.get(burrow) == [known.half, known.quarter, known.eighth]
+  }
+}

@@ -1,7 +1,9 @@
 // An onlooker runs a world for a test, and checks every frame of it against a plain ring. It keeps
 // that ring up to date from the deeds, and from what it sees the runners do.
 import ./layout { door }
+import ./nuts { Body }
 import ./plain_ring { PlainRing }
+import ./ring { NutId }
 import ./runner { Errand, Runner }
 import ./shortcuts { Reach }
 import ./touch { Intent }
@@ -16,14 +18,20 @@ pub type Sight =
   | turning_back
   | asking_an_heir
   | repair
+  | handover
+  | handover_while_migrating
+  | planting
 
-pub type Onlooker { pub world: World, plain: PlainRing, pub readonly sights: Set<Sight> = Set() }
+// `keepers` has the keeper of each hue, which would be slow to walk to for every nut on every frame.
+pub type Onlooker { pub world: World, plain: PlainRing, keepers: List<Hue>, pub readonly sights: Set<Sight> = Set() }
 
 pub fn Onlooker.new(burrows: [Hue], stock: [Hue], seed: Int = 1) -> Onlooker {
-  Onlooker { world: World(burrows, stock, seed: seed), plain: PlainRing(burrows) }
+  plain = PlainRing(burrows)
+  Onlooker { world: World(burrows, stock, seed: seed), plain, keepers: plain.keepers() }
 }
 
 pub fn Onlooker.act(edit self, intent: Intent) {
+  before = copy @world.nuts.bodies
   intent.carry_out(edit @world)
   match intent {
     :dig(hue) => @plain.dig(hue)
@@ -31,13 +39,19 @@ pub fn Onlooker.act(edit self, intent: Intent) {
     else => {}
   }
 
+  @keepers = @plain.keepers()
   @plain.expect_same_as(@world.ring)
+
+  // No nut jumps at the moment of a deed, and only scattering adds any.
+  expect before.all((id, was) => @world.nuts.bodies.get(id) == was)
+  expect intent is :scatter(_) or @world.nuts.bodies.size == before.size
 }
 
 pub fn Onlooker.step(edit self) {
   before = copy @world
   @world.step()
   @watch_runners(before)
+  @watch_nuts(before)
   @plain.expect_same_as(@world.ring)
 }
 
@@ -137,5 +151,59 @@ fn Onlooker.watch_door(edit self, runner: Runner, burrow: Hue, target: Hue?) {
       @plain.repair(home, reach)
       @sights.add(:repair)
     }
+  }
+}
+
+// ## Nuts
+
+// Every nut in the ledger is on the screen in its own color, until its searcher plants it.
+fn Onlooker.watch_nuts(edit self, before: World) {
+  expect @world.nuts.bodies.size == @world.ring.nuts.size
+  for id, was in before.nuts.bodies {
+    now = @world.nuts.bodies.get(id) else {
+      @watch_planting(id, was, before)
+      continue
+    }
+
+    keeper = @keepers[was.hue]
+    expect now.hue == was.hue and @world.ring.nuts.get(id) == ring.Nut { hue: was.hue, keeper }
+    if now.stage is :carried {
+      @expect_carried(id, now)
+    } else {
+      @watch_nut(was, copy now, keeper)
+    }
+  }
+}
+
+fn Onlooker.watch_planting(edit self, id: NutId, nut: Body, before: World) {
+  sower = before.runners.first_where(runner => runner.load == id) else panic("nut {id} is lost")
+  expect sower.errand == :search(id) and sower.leg is :sow(_, _)
+  expect @world.garden.flowers.any(flower => flower.hue == nut.hue and flower.at == sower.goal)
+  @sights.add(:planting)
+}
+
+fn Onlooker.expect_carried(self, id: NutId, nut: Body) {
+  carriers = @world.runners.filter(runner => runner.load == id)
+  expect carriers.size == 1 and (carriers[0].at - nut.at).length() < 20
+  expect carriers[0].errand == :file(id) or carriers[0].errand == :search(id)
+}
+
+// A nut that no runner holds.
+fn Onlooker.watch_nut(edit self, was: Body, now: Body, keeper: Hue) {
+  if was.stage is :lying { expect now.stage is :lying and now.at == was.at }
+  if now.berth is some(berth) { expect berth.burrow == keeper }
+  berth = was.berth else return
+  expect (now.at - was.at).length() < 1.5
+  if berth.burrow != keeper {
+    expect now.stage is :migrating(_)
+    @sights.add(if was.stage is :hoarded { :handover } else { :handover_while_migrating })
+    return
+  }
+
+  // It hasn't changed hands, so it keeps its hollow, and if it's there already, it doesn't stir.
+  expect now.berth == berth
+  if was.stage is :hoarded {
+    expect now.stage is :hoarded and now.at == was.at
+    expect now.height <= was.height and now.shine <= was.shine
   }
 }

@@ -27,6 +27,8 @@ pub fn PlainRing.keeper_of(self, hue: Hue) -> Hue {
   at
 }
 
+pub fn PlainRing.keepers(self) -> List<Hue> { List.filled_by(360, hue => @keeper_of(hue)) }
+
 fn PlainRing.next_door(self, burrow: Hue) -> Hue { @keeper_of((burrow + 1) % 360) }
 
 pub fn PlainRing.is_right(self, burrow: Hue, reach: Reach) -> Bool {

@@ -51,7 +51,27 @@ fn send_scout(edit world: World, seconds: F32) {
   world.runners.push(Runner(:scout(thread.burrow, thread.reach), aim, thread.burrow))
 }
 
+// Each of a runner's legs after the first is chosen here.
 fn arrive(edit world: World, edit runner: Runner) {
+  // Whatever its errand, it hops only by the way that route.stet chooses.
+  claim if runner.leg is :hop(from, to) {
+    world.ring.burrows.has(from) and route.next_stop(world.ring, from, runner.target) == to
+  }
+
+  // At an open door that isn't the keeper's, it does hop on from there, and at a ruin it turns
+  // back.
+  claim if (old runner.leg) is :approach(door) | :hop(_, door) | :retreat(_, door) {
+    if world.ring.burrows.has(door) and world.ring.keeper_of(runner.target) != door {
+      runner.leg is :hop(from, _) and from == door
+    }
+  }
+
+  claim if (old runner.leg) is :hop(from, to) and not world.ring.burrows.has(to) {
+    runner.leg == :retreat(to, from)
+  }
+
+  claim runner.target == old runner.target and runner.errand == old runner.errand
+
   match runner.leg {
     :approach(burrow) => ask_the_way(edit world, edit runner, burrow)
     :hop(from, to) => end_hop(edit world, edit runner, from, to)

@@ -55,7 +55,27 @@ pub fn Nuts.file(edit self, id: NutId, nut: Nut) {
 
 pub fn Nuts.remove(edit self, id: NutId) { @bodies.swap_remove(id) }
 
+pub spec fn is_home(body: Body, nut: Nut?) -> Bool {
+  body.stage is :hoarded and nut is some(kept) and body.berth?.burrow == kept.keeper
+}
+
+pub spec fn has_stayed(was: Body, body: Body?) -> Bool {
+  body is some(now)
+    and now.stage is :hoarded
+    and identical(now.at, was.at)
+    and now.berth == was.berth
+}
+
 pub fn Nuts.step(edit self, ring: Ring, seconds: F32) {
+  // No nut vanishes or changes color.
+  claim @bodies.size == old @bodies.size
+  claim every id, was in old @bodies { @bodies.get(id)?.hue == was.hue }
+
+  // A nut that's in its keeper's hoard doesn't stir.
+  claim every id, was in old @bodies {
+    if is_home(was, ring.nuts.get(id)) { has_stayed(was, @bodies.get(id)) }
+  }
+
   @hand_over(ring)
   for _, edit body in @bodies { body.step(seconds) }
 }
@@ -67,8 +87,16 @@ fn Nuts.berth_for(self, nut: Nut) -> Berth {
 
 // Sends on each nut that's in the hoard of someone who's no longer its keeper.
 fn Nuts.hand_over(edit self, ring: Ring) {
+  claim every id, was in old @bodies {
+    if is_home(was, ring.nuts.get(id)) { has_stayed(was, @bodies.get(id)) }
+  }
+
   var leaving = List<NutId>()
   for id, edit body in @bodies {
+    invariant leaving.all(
+      leaver => (old @bodies).get(leaver) is some(was) and not is_home(was, ring.nuts.get(leaver))
+    )
+
     if body.berth is some(berth) and berth.burrow != ring.nuts[id].keeper {
       body.berth = none
       leaving.push(id)

@@ -22,8 +22,14 @@ pub type Sight =
   | handover_while_migrating
   | planting
 
-// `keepers` has the keeper of each hue, which would be slow to walk to for every nut on every frame.
-pub type Onlooker { pub world: World, plain: PlainRing, keepers: List<Hue>, pub readonly sights: Set<Sight> = Set() }
+// `keepers` has the keeper of each hue, which would be slow to walk to for every nut on every
+// frame.
+pub type Onlooker {
+  pub world: World,
+  plain: PlainRing,
+  keepers: List<Hue>,
+  pub readonly sights: Set<Sight> = Set(),
+}
 
 pub fn Onlooker.new(burrows: [Hue], stock: [Hue], seed: Int = 1) -> Onlooker {
   plain = PlainRing(burrows)
@@ -167,11 +173,7 @@ fn Onlooker.watch_nuts(edit self, before: World) {
 
     keeper = @keepers[was.hue]
     expect now.hue == was.hue and @world.ring.nuts.get(id) == ring.Nut { hue: was.hue, keeper }
-    if now.stage is :carried {
-      @expect_carried(id, now)
-    } else {
-      @watch_nut(was, copy now, keeper)
-    }
+    if now.stage is :carried { @expect_carried(id, now) } else { @watch_nut(was, copy now, keeper) }
   }
 }
 

@@ -61,7 +61,9 @@ pub fn PlainRing.retire(edit self, burrow: Hue) {
 }
 
 pub fn PlainRing.repair(edit self, burrow: Hue, reach: Reach) {
-  if @is_open(burrow) { @burrows[burrow][Int(reach)] = @keeper_of(aim(burrow, reach)) }
+  if @is_open(burrow) {
+    @burrows[burrow][Int(reach)] = @keeper_of(aim(burrow, reach))
+  }
 }
 
 pub fn PlainRing.forget(edit self, burrow: Hue, ruin: Hue) {

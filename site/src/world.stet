@@ -74,6 +74,11 @@ pub fn World.retire(edit self, burrow: Hue) {
 
 // Tosses nuts of any color into the clearing, or as many as the ring has room for.
 pub fn World.scatter(edit self, from: Vec2, count: Int) {
+  // The ring fills up to 400 nuts, and no further.
+  claim if count >= 0 and old @ring.nuts.size <= 400 {
+    @ring.nuts.size == min(old @ring.nuts.size + count, 400)
+  }
+
   near = from.normalize_or_zero() * min(from.length(), 58)
   for _ in 0..min(count, most_nuts - @ring.nuts.size) {
     hue = @luck.below(wheel.degrees)

@@ -59,7 +59,7 @@ pub spec fn is_home(body: Body, nut: Nut?) -> Bool {
   body.stage is :hoarded and nut is some(kept) and body.berth?.burrow == kept.keeper
 }
 
-pub spec fn has_stayed(was: Body, body: Body?) -> Bool {
+spec fn has_stayed(was: Body, body: Body?) -> Bool {
   body is some(now)
     and now.stage is :hoarded
     and identical(now.at, was.at)

@@ -74,6 +74,12 @@ pub fn Ring.arc_of(self, burrow: Hue) -> Arc {
     every hue: Hue { result.has(hue) == is_first_from(hue, burrow, @burrows) }
   }
 
+  // Open or not, its arc has the hues from which no open burrow is met sooner.
+  claim every hue: Hue {
+    result.has(hue)
+      == every other, _ in @burrows { clockwise(hue, burrow) <= clockwise(hue, other) }
+  }
+
   after =
     @burrows.keys().max_by(other => clockwise(burrow, other)) else panic("a ring has a burrow")
   Arc { after, end: burrow }
@@ -105,6 +111,9 @@ pub fn Ring.dig(edit self, hue: Hue) -> Bool {
   }
 
   claim @nuts.size == old @nuts.size
+
+  // That's the arc that was shown beforehand.
+  claim every color: Hue { @arc_of(hue).has(color) == (old self).arc_of(hue).has(color) }
 
   // The newcomer's shortcuts all lead next door, which is never back to itself.
   claim if result {

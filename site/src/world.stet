@@ -9,7 +9,7 @@ import ./hoards
 import ./journal { Journal }
 import ./layout
 import ./mounds { Mounds }
-import ./nuts { Nuts }
+import ./nuts { Nuts, is_home }
 import ./ring { NutId, Ring }
 import ./runner { Runner }
 import ./shortcuts { Reach }
@@ -60,6 +60,17 @@ pub fn World.new(burrows: [Hue], stock: [Hue], seed: Int = 1) -> World {
 }
 
 pub fn World.dig(edit self, hue: Hue) {
+  // Every nut on the screen is where it was, and one outside the new arc that was at home still is.
+  // So the steps that follow leave it there.
+  claim identical(@nuts, old @nuts)
+  claim every id, nut in old @ring.nuts {
+    if @nuts.bodies.get(id) is some(body)
+        and is_home(body, nut)
+        and not @ring.arc_of(hue).has(nut.hue) {
+      is_home(body, @ring.nuts.get(id))
+    }
+  }
+
   if not @ring.dig(hue) { return }
   @bursts.push(Burst { kind: :earth, at: layout.door(hue), hue, radius: 34 })
   moved = @ring.count_in(@ring.arc_of(hue))

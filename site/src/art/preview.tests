@@ -1,0 +1,42 @@
+import ../journal { News }
+import ../wheel { Hue }
+
+// There's a nut of every color, so that an arc that's a degree out is noticed.
+const every_color: List<Hue> = List.filled_by(360, hue => hue)
+
+// Returns the hint and the news, with the number of nuts that really set off.
+fn try_out(edit world: World, intent: Intent) -> (Text?, News, Int) {
+  shown = nuts(world, intent)
+  lit = shown.filter((_, body) => body.shine > 0).keys()
+  expect world.nuts.bodies.all((id, body) => shown[id] == body or lit.has(id))
+  expect nuts(world, :nothing) == world.nuts.bodies
+
+  hint = intent.hint(world.ring)
+  intent.carry_out(edit world)
+  world.step()
+  expect world.nuts.bodies.filter((_, body) => body.stage is not :hoarded).keys() == lit
+  (hint, world.journal.entries[0].news, lit.size)
+}
+
+test "hovering lights just the nuts that then move, and the hint and the news count them" {
+  var world = World([40, 200], every_color)
+  expect try_out(edit world, :dig(10))
+    == ("Dig here, and take 170 nuts from Ginger", :dug(10, 40, 170, 190), 170)
+
+  world = World([10, 40, 200], every_color)
+  expect try_out(edit world, :retire(10))
+    == ("Retire Poppy, and hand 170 nuts to Ginger", :retired(10, 40, 170), 170)
+}
+
+test "that holds wherever the burrows are" (first: Hue, others: List<Hue>, site: Hue) {
+  var world = World([first] + others, every_color)
+  if world.ring.has_room_at(site) {
+    (hint, news, moved) = try_out(edit world, :dig(site))
+    expect (hint else "").contains(" {moved} nuts ")
+    expect news is :dug(_, _, came, stayed) and came == moved and stayed == 360 - moved
+  } else if world.ring.burrows.size > 1 {
+    (hint, news, moved) = try_out(edit world, :retire(world.ring.nearest_burrow(site)))
+    expect (hint else "").contains(" {moved} nuts ")
+    expect news is :retired(_, _, went) and went == moved
+  }
+}

@@ -170,7 +170,9 @@ test "the almanac counts the ring, and says what moved" {
   click_at(tab, door(70))
   click_at(tab, door(334))
   wait(200ms)
-  expect tab.texts(css("dd"))[..3] == ["9", "150", "0"] and tab.texts(css("dd"))[3] != "0"
+
+  // Four shortcuts lead to the ruins, three pass the newcomer, and its own three lead next door.
+  expect tab.texts(css("dd")) == ["9", "150", "0", "10"]
   expect tab.texts(css("li strong")) == ["Peony retired", "Saffron retired", "Iris dug a burrow"]
   expect tab.texts(css("li small")) == [
     "12 nuts went to Poppy.",

@@ -55,6 +55,21 @@ test "a search waits while the world is paused, and is soon over when it's fast"
   expect figures(tab) == "10 149 1"
 }
 
+test "a search takes longer when it's slow, and a deed sets a paused world going" {
+  set_time_limit(3m)
+  tab = open_undrawn()
+  tab.click("Pause")
+  tab.click("Search")
+  expect tab.attribute("Play", "aria-pressed") == "true"
+
+  // At the usual pace, it would be over within 12 seconds.
+  tab.click("Slow")
+  wait(14s)
+  expect figures(tab) == "10 150 0"
+  wait(21s)
+  expect figures(tab) == "10 149 1"
+}
+
 test "things happen by themselves only while the switch is on" {
   set_time_limit(3m)
   tab = open_undrawn()
@@ -75,6 +90,8 @@ test "the guide gives the rules and the keys, and closes again" {
   expect tab.has_text(css("dialog"), "Scatter nuts")
   tab.click("Back to the clearing")
   expect tab.count(css("dialog")) == 0
+  tab.press("?")
+  expect tab.count(css("dialog")) == 1
 }
 
 test "chimes are off until they're asked for, and the world goes on while they play" {

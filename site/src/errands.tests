@@ -78,6 +78,7 @@ test "a search leaves a chord for each hop, and the nut that it finds comes up a
 
   run_for(edit world, 10)
   expect world.garden.flowers.map(flower => flower.hue) == [241] and world.runners.is_empty()
+  expect world.journal.entries[0].news == :found(241, [0, 190, 250])
   expect world.ring.nuts.keys() == [0] and world.nuts.bodies.keys() == [0]
 }
 

@@ -56,6 +56,7 @@ pub fn Onlooker.act(edit self, intent: Intent) {
 pub fn Onlooker.step(edit self) {
   before = copy @world
   @world.step()
+  @expect_wrong_shortcuts_marked()
   @watch_runners(before)
   @watch_nuts(before)
   @plain.expect_same_as(@world.ring)
@@ -63,6 +64,13 @@ pub fn Onlooker.step(edit self) {
 
 pub fn Onlooker.is_up_to_date(self) -> Bool {
   @world.ring.burrows.all((burrow, _) => Reach.all.all(reach => @plain.is_right(burrow, reach)))
+}
+
+// The threads are stepped before the runners, so they show the ring as it was when the frame began.
+fn Onlooker.expect_wrong_shortcuts_marked(self) {
+  marked = @world.threads.needing_repair()
+  wrong = @world.ring.burrows.keys().sum(burrow => Reach.all.count(reach => not @plain.is_right(burrow, reach)))
+  expect marked.size == wrong and marked.all(thread => not @plain.is_right(thread.burrow, thread.reach))
 }
 
 // ## Runners

@@ -69,8 +69,10 @@ pub fn Onlooker.is_up_to_date(self) -> Bool {
 // The threads are stepped before the runners, so they show the ring as it was when the frame began.
 fn Onlooker.expect_wrong_shortcuts_marked(self) {
   marked = @world.threads.needing_repair()
-  wrong = @world.ring.burrows.keys().sum(burrow => Reach.all.count(reach => not @plain.is_right(burrow, reach)))
-  expect marked.size == wrong and marked.all(thread => not @plain.is_right(thread.burrow, thread.reach))
+  wrong = @world.ring.burrows.keys()
+    .sum(burrow => Reach.all.count(reach => not @plain.is_right(burrow, reach)))
+  expect marked.size == wrong
+    and marked.all(thread => not @plain.is_right(thread.burrow, thread.reach))
 }
 
 // ## Runners

@@ -97,6 +97,7 @@ pub fn Ring.has_room_at(self, hue: Hue) -> Bool {
 
 // Opens a burrow, which takes over the nuts in its arc. Returns false if there's no room for it.
 pub fn Ring.dig(edit self, hue: Hue) -> Bool {
+  claim never panics
   claim result == every burrow, _ in old @burrows { apart(burrow, hue) >= 15 }
   claim if not result { identical(self, old self) }
   claim if result {
@@ -133,6 +134,7 @@ pub fn Ring.dig(edit self, hue: Hue) -> Bool {
 
 // Closes a burrow, and hands its nuts to the one next door. The last burrow can't retire.
 pub fn Ring.retire(edit self, burrow: Hue) -> Bool {
+  claim never panics
   claim result == ((old @burrows).has(burrow) and old @burrows.size > 1)
   claim if not result { identical(self, old self) }
   claim if result {
@@ -170,6 +172,7 @@ pub fn Ring.scatter(edit self, hue: Hue) -> NutId {
 
 // Planting is the only way for a nut to leave the ring.
 pub fn Ring.plant(edit self, id: NutId) {
+  claim never panics
   claim not @nuts.has(id)
   claim every other, nut in old @nuts { other == id or @nuts.get(other) == nut }
   claim @scattered == old @scattered and identical(@burrows, old @burrows)
@@ -190,6 +193,7 @@ pub fn Ring.right_end(self, burrow: Hue, reach: Reach) -> Hue {
 
 // Points one shortcut at the first burrow that's at least its reach away.
 pub fn Ring.repair(edit self, burrow: Hue, reach: Reach) {
+  claim never panics
   claim identical(@nuts, old @nuts) and @burrows.size == old @burrows.size
   claim every other, known in old @burrows { other == burrow or @burrows.get(other) == known }
   claim if (old @burrows).get(burrow) is some(before) {
@@ -204,6 +208,7 @@ pub fn Ring.repair(edit self, burrow: Hue, reach: Reach) {
 
 // A keeper who hears of a dead end sends runners next door instead, until it learns a better way.
 pub fn Ring.forget(edit self, burrow: Hue, dead_end: Hue) {
+  claim never panics
   claim identical(@nuts, old @nuts) and @burrows.size == old @burrows.size
   claim every other, known in old @burrows { other == burrow or @burrows.get(other) == known }
   claim if (old @burrows).get(burrow) is some(before) {

@@ -15,6 +15,7 @@ spec fn falls_short(here: Hue, end: Hue, target: Hue) -> Bool {
 // Where a runner goes from the burrow `here` to find the keeper of `target`, or none if this is it.
 pub fn next_stop(ring: Ring, here: Hue, target: Hue) -> Hue? {
   require ring.burrows.has(here)
+  claim never panics
 
   // A runner stops at the target's keeper, and nowhere else.
   claim (result is none) == is_first_from(target, here, ring.burrows)

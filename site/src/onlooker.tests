@@ -183,7 +183,11 @@ fn Onlooker.watch_nuts(edit self, before: World) {
 
     keeper = @keepers[was.hue]
     expect now.hue == was.hue and @world.ring.nuts.get(id) == ring.Nut { hue: was.hue, keeper }
-    if now.stage is :carried { @expect_carried(id, now) } else { @watch_nut(was, copy now, keeper) }
+    if now.stage is :carried {
+      @expect_carried(id, was, now)
+    } else {
+      @watch_nut(was, copy now, keeper)
+    }
   }
 }
 
@@ -194,10 +198,11 @@ fn Onlooker.watch_planting(edit self, id: NutId, nut: Body, before: World) {
   @sights.add(:planting)
 }
 
-fn Onlooker.expect_carried(self, id: NutId, nut: Body) {
+fn Onlooker.expect_carried(self, id: NutId, was: Body, now: Body) {
   carriers = @world.runners.filter(runner => runner.load == id)
-  expect carriers.size == 1 and (carriers[0].at - nut.at).length() < 20
-  expect carriers[0].errand == :file(id) or carriers[0].errand == :search(id)
+  expect carriers.size == 1 and (carriers[0].at - now.at).length() < 20
+  expect carriers[0].errand == :search(id)
+    or (carriers[0].errand == :file(id) and was.berth is none)
 }
 
 // A nut that no runner holds.

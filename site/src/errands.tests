@@ -105,3 +105,10 @@ test "a crowd of searches doesn't keep a fallen nut waiting" {
   run_for(edit world, 2)
   expect world.runners.any(runner => runner.errand == :file(30))
 }
+
+test "a search draws a chord even when there are only two burrows" {
+  var world = World([0, 180], [0])
+  world.search(0)
+  run_for(edit world, 6)
+  expect world.chords.map(chord => (chord.from, chord.to)) == [(door(180), door(0))]
+}

@@ -100,6 +100,16 @@ pub fn World.scatter(edit self, from: Vec2, count: Int) {
 
 // The search starts somewhat past the nut's keeper, so the runner has most of the ring to cross.
 pub fn World.search(edit self, nut: NutId) {
+  // A searcher sets out from an open burrow, which is the nut's keeper only if there's no other.
+  claim if (old self).can_search_for(nut) {
+    @runners.last() is some(searcher)
+      and searcher.errand == :search(nut)
+      and searcher.target == @ring.nuts[nut].hue
+      and searcher.leg is :approach(burrow)
+      and @ring.burrows.has(burrow)
+      and (burrow != @ring.nuts[nut].keeper or every other, _ in @ring.burrows { other == burrow })
+  }
+
   if not @can_search_for(nut) { return }
   hue = @ring.nuts[nut].hue
   start = @ring.next_door(@ring.keeper_of(wheel.turned(hue, @luck.below(120))))

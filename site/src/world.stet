@@ -112,7 +112,8 @@ pub fn World.search(edit self, nut: NutId) {
 
   if not @can_search_for(nut) { return }
   hue = @ring.nuts[nut].hue
-  start = @ring.next_door(@ring.keeper_of(wheel.turned(hue, @luck.below(120))))
+  var start = @ring.next_door(@ring.keeper_of(wheel.turned(hue, @luck.below(120))))
+  if start == @ring.keeper_of(hue) { start = @ring.next_door(start) }
   @runners.push(Runner(:search(nut), hue, start))
 }
 

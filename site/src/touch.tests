@@ -47,3 +47,14 @@ test "a touch on a hoard searches for the nearest nut" {
   world = settled([90], [80, 85, 88])
   for id, body in world.nuts.bodies { expect intent_at(world, body.at + 1) == :search(id) }
 }
+
+test "a keeper's head is its own, even where it's nearer to the next door" {
+  expect intent_at(settled([75, 90], []), door(90) - vec2(0, 16)) == :retire(90)
+}
+
+test "a nut that lies beside a keeper's head is searched for" {
+  world = settled([334], List.filled(20, 330))
+  for id, body in world.nuts.bodies {
+    if body.at.x < door(334).x - 7 { expect intent_at(world, body.at) == :search(id) }
+  }
+}

@@ -58,3 +58,25 @@ test "a nut that lies beside a keeper's head is searched for" {
     if body.at.x < door(334).x - 7 { expect intent_at(world, body.at) == :search(id) }
   }
 }
+
+test "a mound and its keeper can be touched from foot to head, however near the neighbors are" {
+  (burrow, gap) = (each(0..72) * 5, each(15, 18, 22))
+  world = settled([burrow, wheel.turned(burrow, gap), wheel.turned(burrow, 360 - gap)], [])
+  for up in -5..=19 {
+    expect intent_at(world, door(burrow) - vec2(0, F32(up))) == :retire(burrow)
+  }
+
+  for side in -9..=9 {
+    expect intent_at(world, door(burrow) + vec2(F32(side), 0)) == :retire(burrow)
+  }
+}
+
+test "every hoarded nut can be touched, unless its keeper sits in front of it" {
+  burrow = each(0..72) * 5
+  world = settled([burrow], List.filled(60, burrow))
+  for id, body in world.nuts.bodies {
+    offset = body.at - door(burrow)
+    is_hidden = offset.x.abs() < 5 and -20 < offset.y < 0
+    expect is_hidden or intent_at(world, body.at) == :search(id)
+  }
+}

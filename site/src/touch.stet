@@ -19,18 +19,23 @@ pub type Intent =
 
 const handful = 6
 
+// About how large they're drawn.
+const nut_radius: F32 = 2.4
+const keeper_half_width: F32 = 5
+
 pub fn intent_at(world: World, point: Vec2) -> Intent {
   // A mound that's still rising or falling is left alone, so a double click doesn't undo itself.
   if world.mounds.all.any(mound => is_on_mound(point, mound.hue) and mound.is_changing()) {
     return :nothing
   }
 
-  burrow = world.ring.nearest_burrow(layout.hue_at(point))
-  if is_on_mound(point, burrow) {
+  if burrow_at(world.ring, point) is some(burrow) {
+    is_beside_keeper = (point.x - layout.door(burrow).x).abs() >= keeper_half_width
+    if is_beside_keeper and nut_near(world, point, nut_radius) is some(nut) { return :search(nut) }
     return if world.ring.burrows.size > 1 { :retire(burrow) } else { :last_burrow }
   }
 
-  if nut_near(world, point) is some(nut) { return :search(nut) }
+  if nut_near(world, point, 7) is some(nut) { return :search(nut) }
   if (point.length() - ring_radius).abs() < 12 {
     hue = room_near(world.ring, layout.hue_at(point)) else return :crowded
     return :dig(hue)
@@ -39,15 +44,22 @@ pub fn intent_at(world: World, point: Vec2) -> Intent {
   if world.ring.nuts.size < most_nuts { :scatter(point) } else { :full }
 }
 
+// Where two overlap, the lower one is in front.
+fn burrow_at(ring: Ring, point: Vec2) -> Hue? {
+  ring.burrows.keys()
+    .filter(burrow => is_on_mound(point, burrow))
+    .max_by(burrow => layout.door(burrow).y)
+}
+
 // The keeper who sits on top counts as part of the mound.
 fn is_on_mound(point: Vec2, burrow: Hue) -> Bool {
   ((point - layout.door(burrow) + vec2(0, 6)) / vec2(11, 14)).length() < 1
 }
 
-fn nut_near(world: World, point: Vec2) -> NutId? {
+fn nut_near(world: World, point: Vec2, reach: F32) -> NutId? {
   near = world.nuts.bodies.filter_map((id, body) => {
     distance = (body.at - point).length()
-    if distance < 7 and world.can_search_for(id) { (distance, id) } else { none }
+    if distance < reach and world.can_search_for(id) { (distance, id) } else { none }
   })
 
   near.min_by(((distance, _)) => distance)?.1

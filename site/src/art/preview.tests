@@ -1,5 +1,7 @@
 import ../journal { News }
 import ../wheel { Hue }
+import ./beams { Beam }
+import ./lights
 
 // There's a nut of every color, so that an arc that's a degree out is noticed.
 const every_color: List<Hue> = List.filled_by(360, hue => hue)
@@ -39,4 +41,15 @@ test "that holds wherever the burrows are" (first: Hue, others: List<Hue>, site:
     expect (hint else "").contains(" {moved} nuts ")
     expect news is :retired(_, _, went) and went == moved
   }
+}
+
+fn drawn_threads(world: World, intent: Intent) -> List<Beam> {
+  threads(world, intent).map(lights.shortcut)
+}
+
+test "hovering on a newcomer shows its shortcuts" {
+  var world = World([40, 100, 250], [])
+  world.dig(80)
+  for _ in 0..60 { world.step() }
+  expect drawn_threads(world, :retire(80)) != drawn_threads(world, :nothing)
 }

@@ -2,6 +2,7 @@ import ../journal { News }
 import ../wheel { Hue }
 import ./beams { Beam }
 import ./lights
+import ../layout
 
 // There's a nut of every color, so that an arc that's a degree out is noticed.
 const every_color: List<Hue> = List.filled_by(360, hue => hue)
@@ -52,4 +53,32 @@ test "hovering on a newcomer shows its shortcuts" {
   world.dig(80)
   for _ in 0..60 { world.step() }
   expect drawn_threads(world, :retire(80)) != drawn_threads(world, :nothing)
+}
+
+test "hovering makes a keeper's shortcuts bolder, whatever their condition, and no others" (
+  first: Hue,
+  others: List<Hue>,
+  sites: List<Hue>,
+) {
+  var world = World([first] + others, [])
+  for site in sites {
+    if world.ring.has_room_at(site) {
+      world.dig(site)
+    } else {
+      world.retire(world.ring.keeper_of(site))
+    }
+  }
+
+  world.step()
+  plain = drawn_threads(world, :nothing)
+  for burrow, _ in world.ring.burrows {
+    for k, beam in drawn_threads(world, :retire(burrow)) {
+      if beam.from == layout.door(burrow) {
+        expect beam.radius > plain[k].radius and beam.at_end > plain[k].at_end * 2
+        expect beam.to == plain[k].to and beam.fray == plain[k].fray
+      } else {
+        expect beam == plain[k]
+      }
+    }
+  }
 }

@@ -40,7 +40,8 @@ pub fn shortcut(thread: Thread) -> Beam {
     bead: 0.6,
   }
 
-  frayed = Beam { ..beam, radius: 0.3, at_start: 0.4, at_end: 0.4, bead: 0 }
+  (radius, strength) = (mix(0.3, 0.5, thread.gleam), mix(0.4, 1.4, thread.gleam))
+  frayed = Beam { ..beam, radius, at_start: strength, at_end: strength, bead: 0 }
   match thread.condition {
     :sound => beam
     :outdated => Beam { ..frayed, color: rgb(0.8, 0.85, 0.9) * thread.presence, fray: 0.5 }

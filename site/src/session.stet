@@ -17,6 +17,13 @@ const first_nuts: List<Hue> = List.filled_by(150, k => k * 137 % 360)
 // `uv` runs from (0, 0) to (1, 1) across the window, and `at` is the same place in the clearing.
 pub data Pointer { uv: Vec2, at: Vec2 }
 
+// `time` is in milliseconds, on the viewer's clock and not the world's.
+data Click { at: Vec2, time: F64 }
+
+fn Click.doubles(self, first: Click) -> Bool {
+  @time - first.time < 500.0 and (@at - first.at).length() < 10
+}
+
 pub table Pace | label: Str | rate: F32 {
   paused       | "Pause"    | 0
   slow         | "Slow"     | 0.35
@@ -31,6 +38,7 @@ pub var pace = Pace.normal
 pub var pointer: Pointer? = none
 pub var has_whims = true
 var is_pressed = false
+var last_click: Click? = none
 var whims = Whims()
 var unspent_seconds: F32 = step_seconds / 4
 
@@ -70,6 +78,14 @@ fn act(wanted: Intent) {
   if @pace == :paused { @pace = :normal }
 }
 
+// Only scattering is done twice by a double click. Any other deed changes what's under the pointer.
+fn click(time: F64) {
+  now = Click { at: @pointer?.at else return, time }
+  if @last_click is some(first) and now.doubles(first) { return }
+  @last_click = if @intent is :scatter(_) { none } else { now }
+  act(@intent)
+}
+
 pub fn point(event: PointerEvent) {
   size = vec2(F32(max(event.width, 1.0)), F32(max(event.height, 1.0)))
   uv = vec2(F32(event.x), F32(event.y)) / size
@@ -85,7 +101,7 @@ pub fn press(event: PointerEvent) {
 // A touch acts when it's let go, so a finger can rest on something to see what would happen.
 pub fn release(event: PointerEvent) {
   point(event)
-  if replace(edit @is_pressed, false) { act(@intent) }
+  if replace(edit @is_pressed, false) { click(event.time_stamp) }
   if event.touch { leave() }
 }
 

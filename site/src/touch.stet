@@ -24,7 +24,7 @@ const nut_radius: F32 = 2.4
 const keeper_half_width: F32 = 5
 
 pub fn intent_at(world: World, point: Vec2) -> Intent {
-  // A mound that's still rising or falling is left alone, so a double click doesn't undo itself.
+  // A mound that's still rising or falling is left alone, so a touch that's late doesn't undo it.
   if world.mounds.all.any(mound => is_on_mound(point, mound.hue) and mound.is_changing()) {
     return :nothing
   }

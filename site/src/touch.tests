@@ -1,3 +1,4 @@
+import ./deeds { Deed }
 import ./layout { door, place }
 
 fn settled(burrows: [Hue], stock: [Hue]) -> World {
@@ -79,4 +80,16 @@ test "every hoarded nut can be touched, unless its keeper sits in front of it" {
     is_hidden = offset.x.abs() < 5 and -20 < offset.y < 0
     expect is_hidden or intent_at(world, body.at) == :search(id)
   }
+}
+
+test "when every hoarded nut is being sought, the refusal doesn't say that the hoards are empty" {
+  var world = settled([0, 90], [80])
+  world.search(0)
+  expect Deed.search.somewhere(edit world).hint(world.ring)
+    == "Every hoarded nut is already being sought"
+
+  world = settled([0, 90], [])
+  world.scatter(vec2(0, 0), 1)
+  expect Deed.search.somewhere(edit world).hint(world.ring)
+    == "There's no nut in any hoard to search for"
 }

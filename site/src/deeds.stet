@@ -14,9 +14,10 @@ pub fn Deed.somewhere(self, edit world: World) -> Intent {
     :retire => :retire(world.luck.choice(world.ring.burrows.keys()) else return :nothing)
     :scatter if world.ring.nuts.size == most_nuts => :full
     :scatter => :scatter(layout.place(world.chance() * 360, 165))
+    :search if not world.nuts.bodies.any((_, body) => body.stage is :hoarded) => :bare
     :search => {
       nuts = world.ring.nuts.keys().filter(nut => world.can_search_for(nut))
-      :search(world.luck.choice(nuts) else return :bare)
+      :search(world.luck.choice(nuts) else return :all_sought)
     }
   }
 }

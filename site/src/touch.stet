@@ -14,6 +14,7 @@ pub type Intent =
   | crowded
   | full
   | bare
+  | all_sought
   | last_burrow
   | nothing
 
@@ -82,11 +83,13 @@ pub fn Intent.carry_out(self, edit world: World) {
     :retire(burrow) => world.retire(burrow)
     :search(nut) => world.search(nut)
     :scatter(point) => world.scatter(point, handful)
-    :crowded | :full | :bare | :last_burrow | :nothing => {}
+    :crowded | :full | :bare | :all_sought | :last_burrow | :nothing => {}
   }
 }
 
-pub fn Intent.is_refused(self) -> Bool { self is :crowded | :full | :bare | :last_burrow }
+pub fn Intent.is_refused(self) -> Bool {
+  self is :crowded | :full | :bare | :all_sought | :last_burrow
+}
 
 // The arc that would change hands.
 pub fn Intent.arc(self, ring: Ring) -> Arc? {
@@ -106,6 +109,7 @@ pub fn Intent.hint(self, ring: Ring) -> Text? {
     :search(_) => "Search for this nut"
     :crowded => "There's no room to dig"
     :bare => "There's no nut in any hoard to search for"
+    :all_sought => "Every hoarded nut is already being sought"
     :last_burrow => "The last keeper has to stay"
     :full => "The ring can't hold any more nuts"
     :scatter(_) | :nothing => none

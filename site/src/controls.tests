@@ -1,4 +1,6 @@
+import shading { vec2 }
 import test_tabs { BrowserTab, css, open_blank_tab, wait }
+import ./layout
 
 with test_tabs
 
@@ -136,4 +138,23 @@ test "the controls fit on a phone" {
   expect not tab.overflows_horizontally(css("main"))
   box = tab.bounding_box(css("nav"))
   expect box.y > 350.0 + 170.0 and box.y + box.height <= 700.0
+}
+
+// The farthest hollow is 138.5 from the middle, and a nut's radius is under 2.5.
+fn expect_controls_clear_of_hoards(tab: BrowserTab, width: Int, height: Int) {
+  tab.resize(width, height)
+  window = vec2(F32(width), F32(height))
+  reach = 141 * window.y / layout.camera(window.x / window.y).size.y
+  for box in tab.bounding_boxes(css("nav button, nav label")) {
+    (from, to) =
+      (vec2(F32(box.x), F32(box.y)), vec2(F32(box.x + box.width), F32(box.y + box.height)))
+    nearest = (window / 2).max(from).min(to)
+    is_clear = (nearest - window / 2).length() >= reach and to.x <= window.x and to.y <= window.y
+    expect (width, height, is_clear) == (width, height, true)
+  }
+}
+
+test "no button covers a hoard on a short phone" {
+  set_time_limit(3m)
+  expect_controls_clear_of_hoards(open_undrawn(), 375, 553)
 }

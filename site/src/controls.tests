@@ -158,3 +158,13 @@ test "no button covers a hoard on a short phone" {
   set_time_limit(3m)
   expect_controls_clear_of_hoards(open_undrawn(), 375, 553)
 }
+
+test "no button covers a hoard or leaves the window, whatever its shape" {
+  set_time_limit(5m)
+  tab = open_undrawn()
+  for width in [320, 360, 412, 560, 570, 667, 780, 900, 1024, 1400] {
+    for height in [340, 500, 521, 600, 660, 780, 1060] {
+      expect_controls_clear_of_hoards(tab, width, height)
+    }
+  }
+}

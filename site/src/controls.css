@@ -1,3 +1,4 @@
+/* layout.stet leaves room for these beside or below the ring. */
 nav { display: grid; gap: 0.7rem; }
 button, label { pointer-events: auto; }
 
@@ -17,6 +18,15 @@ label { font-size: 0.85rem; font-weight: 400; }
 
 @media not (min-aspect-ratio: 3/2) {
   nav { gap: 0.5rem; display: flex; flex-wrap: wrap; justify-content: center; align-items: center; }
-  .deeds { flex: 1 1 20rem; grid-template-columns: repeat(auto-fit, minmax(8rem, 1fr)); }
+  .deeds { flex: 1 1 33.5rem; grid-template-columns: repeat(auto-fit, minmax(8rem, 1fr)); }
   .deed { gap: 0.5rem; padding-inline: 0.5rem; }
 }
+
+/* Only a tall phone has room for two rows. */
+@media (max-width: 35.5rem) and (max-aspect-ratio: 1499/1000) and ((min-aspect-ratio: 53/100) or (max-height: 650px)) {
+  .deeds { grid-template-columns: repeat(4, 1fr); }
+  .deed { justify-content: center; padding-inline: 0.2rem; text-align: center; white-space: normal; }
+  .deed > :global(svg) { display: none; }
+}
+
+@media (max-width: 340px) { label { font-size: 0.7rem; } }

@@ -144,7 +144,7 @@ test "the controls fit on a phone" {
 fn expect_controls_clear_of_hoards(tab: BrowserTab, width: Int, height: Int) {
   tab.resize(width, height)
   window = vec2(F32(width), F32(height))
-  reach = 141 * window.y / layout.camera(window.x / window.y).size.y
+  reach = 141 * window.y / layout.camera(window).size.y
   for box in tab.bounding_boxes(css("nav button, nav label")) {
     (from, to) =
       (vec2(F32(box.x), F32(box.y)), vec2(F32(box.x + box.width), F32(box.y + box.height)))

@@ -8,11 +8,21 @@ pub const ring_radius: F32 = 100
 // The window always shows this far from the middle, in every direction.
 const reach_of_view: F32 = 148
 
-// A wide window has its panels beside the ring. Any other needs room for them above and below it.
-pub fn camera(aspect: F32) -> Camera2d {
-  half =
-    vec2(aspect, 1) * (if aspect >= 1.5 { reach_of_view } else { max(reach_of_view / aspect, 190) })
-  Camera2d { top_left: half * -1, size: half * 2 }
+// The hoards end this far from the middle.
+const reach_of_hoards: F32 = 142
+
+// A wide window has its panels beside the ring, and any other has them above and below it. The
+// controls take up to 200 or 124 CSS pixels of `window`, and the ring shrinks to stay clear of them.
+pub fn camera(window: Vec2) -> Camera2d {
+  half = window / 2
+  (roomy, clear) = if window.x / window.y >= 1.5 {
+    (half.y / reach_of_view, (half.x - 200) / reach_of_hoards)
+  } else {
+    (min(half.x / reach_of_view, half.y / 190), (half.y - 124) / reach_of_hoards)
+  }
+
+  pixels_per_unit = clear.clamp(roomy / 4, roomy)
+  Camera2d { top_left: half / -pixels_per_unit, size: window / pixels_per_unit }
 }
 
 // The point that's this many degrees clockwise from the top, and this far from the middle.

@@ -89,7 +89,7 @@ fn click(time: F64) {
 pub fn point(event: PointerEvent) {
   size = vec2(F32(max(event.width, 1.0)), F32(max(event.height, 1.0)))
   uv = vec2(F32(event.x), F32(event.y)) / size
-  camera = layout.camera(size.x / size.y)
+  camera = layout.camera(size)
   @pointer = Pointer { uv, at: camera.top_left + uv * camera.size }
 }
 

@@ -2,7 +2,7 @@
 import browser
 import gpu
 import graphics { Frame, RenderPass, Texture }
-import shading { Camera2d, transparent }
+import shading { Camera2d, transparent, vec2 }
 import ../layout
 import ../touch { Intent }
 import ../world { World }
@@ -40,7 +40,7 @@ pub fn Scenery.new() -> Scenery {
 
 pub fn Scenery.draw(self, canvas: HTMLCanvasElement, world: World, intent: Intent) {
   var frame = Frame.new(canvas)
-  camera = layout.camera(F32(frame.width) / F32(frame.height))
+  camera = layout.camera(vec2(F32(max(canvas.client_width, 1)), F32(max(canvas.client_height, 1))))
   now = Instant { time: F32(world.time), pixel: camera.size.y / F32(frame.height) }
   light = gather_light(edit frame, world, camera, now)
   scene = frame.render_to_texture(frame.width, frame.height, transparent, (edit pass) => {

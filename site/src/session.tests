@@ -38,3 +38,23 @@ test "a double click digs, retires or searches just once, at any pace and howeve
   wait(8s)
   expect tab.texts(css("dd"))[..3] == ["10", "138", "12"]
 }
+
+// The cursor starts in the middle, and each press moves it by 3.
+fn steer_to(tab: BrowserTab, right: Int, down: Int) {
+  for _ in 0..right.abs() {
+    tab.press(if right > 0 { "right" } else { "left" })
+  }
+
+  for _ in 0..down.abs() {
+    tab.press(if down > 0 { "down" } else { "up" })
+  }
+}
+
+test "the keyboard can see what digging at a chosen place would move, and dig there" {
+  set_time_limit(3m)
+  tab = open_clearing()
+  steer_to(tab, 33, 0)
+  expect tab.texts(css(".hint")) == ["Dig here, and take 8 nuts from Fern"]
+  tab.press("enter")
+  expect tab.texts(css("li small")) == ["8 nuts came from Fern, and 142 stayed put."]
+}

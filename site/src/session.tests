@@ -1,6 +1,6 @@
 import test_tabs { BrowserTab, css, wait }
 import ./layout { door }
-import ./looking { click_at, open_clearing }
+import ./looking { click_at, open_clearing, point_at }
 
 with test_tabs
 
@@ -57,4 +57,30 @@ test "the keyboard can see what digging at a chosen place would move, and dig th
   expect tab.texts(css(".hint")) == ["Dig here, and take 8 nuts from Fern"]
   tab.press("enter")
   expect tab.texts(css("li small")) == ["8 nuts came from Fern, and 142 stayed put."]
+}
+
+test "whatever the mouse can find out or do at a place, the keyboard can too" {
+  set_time_limit(5m)
+  (mouse, keyboard) = (open_clearing(), open_clearing())
+
+  // These are the wheel, a burrow, a nut and the grass.
+  for (right, down) in [(-29, 17), (7, -33), (-41, 6), (2, 3)] {
+    at = vec2(F32(right), F32(down)) * 3
+    point_at(mouse, at)
+    steer_to(keyboard, right, down)
+    expect keyboard.texts(css(".hint")) == mouse.texts(css(".hint"))
+    cursor = keyboard.bounding_box(css(".cursor"))
+    expect (cursor.x + cursor.width / 2.0).round() == F64(500 + right * 6)
+    expect (cursor.y + cursor.height / 2.0).round() == F64(296 + down * 6)
+
+    click_at(mouse, at)
+    keyboard.key_down("enter")
+    keyboard.key_repeat("enter")
+    keyboard.key_up("enter")
+    expect keyboard.texts(css("dd"))[..2] == mouse.texts(css("dd"))[..2]
+    keyboard.press("escape")
+  }
+
+  wait(20s)
+  expect keyboard.texts(css("dd"))[..3] == ["10", "155", "1"]
 }

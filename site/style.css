@@ -50,3 +50,17 @@ main > [role="alert"] { position: fixed; inset: 45% 1rem auto; text-align: cente
   background: #04100fd9;
   pointer-events: none;
 }
+
+/* The cursor shows that the canvas has the focus. */
+canvas:focus-visible { outline: none; }
+
+.cursor {
+  position: fixed;
+  width: 1rem;
+  height: 1rem;
+  translate: -50% -50%;
+  border: 2px solid #fff;
+  border-radius: 50%;
+  box-shadow: 0 0 0 2px #04100f;
+  pointer-events: none;
+}

@@ -49,6 +49,8 @@ view Page() {
     on.keydown={if @keys.press(event, controls.commands) is some(order) { controls.obey(order) }}
   >
     <canvas
+      id="clearing"
+      tabindex="-1"
       role="img"
       aria-label="A moonlit clearing, where agoutis keep nuts in burrows around a color wheel."
       on.mount={@screen = element}
@@ -57,6 +59,9 @@ view Page() {
       on.pointerup={session.release(event)}
       on.pointercancel={session.leave()}
       on.pointerleave={session.leave()}
+      on.keydown.enter={if not event.repeat { session.click(event.time_stamp) }}
+      on.keydown.escape={session.put_cursor_away()}
+      on.blur={session.put_cursor_away()}
     ></canvas>
     <header>
       <h1>"The Ring of Nut Keepers"</h1>
@@ -65,6 +70,7 @@ view Page() {
     <Almanac/>
     <Controls/>
     <Hint/>
+    <Cursor/>
     if guide.is_open { <Guide/> }
     <Tooltips/>
     <ToastList/>
@@ -82,5 +88,11 @@ view Hint() {
     <p class="hint" style.left="{25 + pointer.uv.x * 50}%" style.top="{25 + pointer.uv.y * 50}%">
       {hint}
     </p>
+  }
+}
+
+view Cursor() {
+  if session.pointer is some(pointer) and pointer.is_cursor {
+    <div class="cursor" style.left="{pointer.uv.x * 100}%" style.top="{pointer.uv.y * 100}%"></div>
   }
 }

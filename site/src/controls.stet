@@ -1,18 +1,23 @@
-// The buttons and keys, which do by chance what a touch does by choice.
+// The buttons and keys. A deed's own does it somewhere by chance, and the arrows choose a place.
 import icons { Icon }
+import shading { Vec2, vec2 }
 import widgets/shortcuts { Command }
 import ./chimes
 import ./deeds { Deed }
 import ./guide
 import ./session { Pace }
 
-pub type Order = deed(Deed) | pause | help
+pub type Order = deed(Deed) | point(Vec2) | pause | help
 
 pub const commands: List<Command<Order>> = [
   Command { id: :deed(:dig), label: "Dig a burrow", keys: "d" },
   Command { id: :deed(:retire), label: "Retire a burrow", keys: "r" },
   Command { id: :deed(:scatter), label: "Scatter nuts", keys: "n" },
   Command { id: :deed(:search), label: "Search for a nut", keys: "s" },
+  Command { id: :point(vec2(-1, 0)), label: "Point left", keys: "left" },
+  Command { id: :point(vec2(1, 0)), label: "Point right", keys: "right" },
+  Command { id: :point(vec2(0, -1)), label: "Point up", keys: "up" },
+  Command { id: :point(vec2(0, 1)), label: "Point down", keys: "down" },
   Command { id: :pause, label: "Pause or play", keys: "p" },
   Command { id: :help, label: "How it works", keys: "?" },
 ]
@@ -20,6 +25,11 @@ pub const commands: List<Command<Order>> = [
 pub fn obey(order: Order) {
   match order {
     :deed(deed) => session.perform(deed)
+    :point(direction) => {
+      // The canvas takes the focus, so that Enter doesn't press a button.
+      session.move_cursor(direction)
+      Window.focus("clearing")
+    }
     :pause => session.set_pace(if session.pace == :paused { :normal } else { :paused })
     :help => guide.open()
   }

@@ -27,6 +27,7 @@ pub view Guide() {
         <li class="outdated">"An outdated shortcut, which a scout in a white scarf will repair"</li>
         <li class="broken">"A shortcut to a ruin, where a runner has to turn back"</li>
       </ul>
+      <p>"The arrow keys point at a place, Enter touches it, and Escape stops pointing."</p>
       <Sheet commands={controls.commands}/>
       <button class="primary" on.click={@is_open = false}>"Back to the clearing"</button>
     </div>

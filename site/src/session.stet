@@ -14,8 +14,12 @@ const first_burrows: List<Hue> = [12, 48, 70, 118, 150, 196, 222, 262, 305, 334]
 // Steps of 137 degrees spread colors evenly around the wheel.
 const first_nuts: List<Hue> = List.filled_by(150, k => k * 137 % 360)
 
+// Nuts lie farther apart than this, so the cursor can stop on any of them.
+const cursor_step: F32 = 3
+
 // `uv` runs from (0, 0) to (1, 1) across the window, and `at` is the same place in the clearing.
-pub data Pointer { uv: Vec2, at: Vec2 }
+// It's a cursor if the arrow keys put it there, and then the page has to draw it.
+pub data Pointer { uv: Vec2, at: Vec2, is_cursor: Bool = false }
 
 // `time` is in milliseconds, on the viewer's clock and not the world's.
 data Click { at: Vec2, time: F64 }
@@ -79,7 +83,7 @@ fn act(wanted: Intent) {
 }
 
 // Only scattering is done twice by a double click. Any other deed changes what's under the pointer.
-fn click(time: F64) {
+pub fn click(time: F64) {
   now = Click { at: @pointer?.at else return, time }
   if @last_click is some(first) and now.doubles(first) { return }
   @last_click = if @intent is :scatter(_) { none } else { now }
@@ -106,3 +110,24 @@ pub fn release(event: PointerEvent) {
 }
 
 pub fn leave() { (@pointer, @is_pressed) = (none, false) }
+
+// The cursor starts from the mouse, or else from the middle, and stays in the window.
+pub fn move_cursor(direction: Vec2) {
+  (width, height) = Window.size()
+  camera = layout.camera(vec2(F32(max(width, 1)), F32(max(height, 1))))
+  from = @pointer?.at else Vec2.zero()
+  at = (from + direction * cursor_step).max(camera.top_left).min(camera.top_left + camera.size)
+  @pointer = Pointer { uv: (at - camera.top_left) / camera.size, at, is_cursor: true }
+}
+
+pub fn put_cursor_away() {
+  if @pointer?.is_cursor == true { leave() }
+}
+
+// A window of another size has something else under the cursor.
+task watch_window {
+  loop {
+    await Window.wait_for(["resize"])
+    put_cursor_away()
+  }
+}

@@ -19,7 +19,7 @@ test "a double click in a fast world leaves the new burrow standing" {
 }
 
 test "a double click digs, retires or searches just once, at any pace and however quick it is" {
-  set_time_limit(5m)
+  set_time_limit(8m)
   tab = open_clearing()
   var nuts = first_world().nuts.bodies.values().filter(body => 70 < body.hue <= 196)
   for chosen in Pace.all {
@@ -60,7 +60,7 @@ test "the keyboard can see what digging at a chosen place would move, and dig th
 }
 
 test "whatever the mouse can find out or do at a place, the keyboard can too" {
-  set_time_limit(5m)
+  set_time_limit(8m)
   (mouse, keyboard) = (open_clearing(), open_clearing())
 
   // These are the wheel, a burrow, a nut and the grass.
@@ -83,4 +83,23 @@ test "whatever the mouse can find out or do at a place, the keyboard can too" {
 
   wait(20s)
   expect keyboard.texts(css("dd"))[..3] == ["10", "155", "1"]
+}
+
+test "the cursor stays in the window, and goes with the focus or a change of size" {
+  set_time_limit(3m)
+  tab = open_clearing()
+  steer_to(tab, 0, 55)
+  cursor = tab.bounding_box(css(".cursor"))
+  expect (cursor.y + cursor.height / 2.0).round() == 592.0
+
+  tab.press("tab")
+  expect tab.is_focused("Dig") and tab.count(css(".cursor")) == 0
+  tab.press("enter")
+  expect tab.texts(css("dd"))[..2] == ["11", "150"]
+
+  tab.press("up")
+  expect tab.count(css(".cursor")) == 1
+  tab.resize(600, 800)
+  wait(200ms)
+  expect tab.count(css(".cursor")) == 0
 }

@@ -60,6 +60,12 @@ pub fn World.new(burrows: [Hue], stock: [Hue], seed: Int = 1) -> World {
 }
 
 pub fn World.dig(edit self, hue: Hue) {
+  // If there's room, that burrow opens, and no other opens or closes.
+  spec has_room = every burrow, _ in old @ring.burrows { wheel.apart(burrow, hue) >= 15 }
+  claim every h: Hue {
+    @ring.burrows.has(h) == ((old @ring.burrows).has(h) or (h == hue and has_room))
+  }
+
   // Every nut on the screen is where it was, and one outside the new arc that was at home still is.
   // So the steps that follow leave it there.
   claim identical(@nuts, old @nuts)
@@ -78,6 +84,21 @@ pub fn World.dig(edit self, hue: Hue) {
 }
 
 pub fn World.retire(edit self, burrow: Hue) {
+  // Unless it's the last, that burrow closes, and no other opens or closes.
+  spec is_last = old @ring.burrows.size == 1
+  claim every h: Hue {
+    @ring.burrows.has(h) == ((old @ring.burrows).has(h) and (h != burrow or is_last))
+  }
+
+  // No nut is lost, from the ledger or the screen, and one that's at home elsewhere still is.
+  claim identical(@nuts, old @nuts)
+  claim every id, nut in old @ring.nuts { @ring.nuts.get(id)?.hue == nut.hue }
+  claim every id, nut in old @ring.nuts {
+    if @nuts.bodies.get(id) is some(body) and is_home(body, nut) and nut.keeper != burrow {
+      is_home(body, @ring.nuts.get(id))
+    }
+  }
+
   if not @ring.retire(burrow) { return }
   @bursts.push(Burst { kind: :earth, at: layout.door(burrow), hue: burrow, radius: 24 })
   @journal.add(:retired(burrow, @ring.keeper_of(burrow), @ring.count_in(@ring.arc_of(burrow))))

@@ -12,8 +12,7 @@ const reach_of_view: F32 = 148
 const reach_of_hoards: F32 = 142
 
 // A wide window has its panels beside the ring, and any other has them above and below it. The
-// controls take up to 200 or 124 CSS pixels of `window`, and the ring shrinks to stay clear of
-// them.
+// ring shrinks to leave the controls at least 200 or 124 CSS pixels of `window`.
 pub fn camera(window: Vec2) -> Camera2d {
   half = window / 2
   (roomy, clear) = if window.x / window.y >= 1.5 {

@@ -1,5 +1,7 @@
 // A slow, plain ring for tests to compare with. It finds everything by walking around the wheel a
 // degree at a time, and shares no code with the ledger or the runners.
+import shading { Vec2, modulo }
+import ./layout
 import ./ring { Ring }
 import ./shortcuts { Reach }
 import ./wheel { Hue }
@@ -30,6 +32,22 @@ pub fn PlainRing.keeper_of(self, hue: Hue) -> Hue {
 pub fn PlainRing.keepers(self) -> List<Hue> { List.filled_by(360, hue => @keeper_of(hue)) }
 
 fn PlainRing.next_door(self, burrow: Hue) -> Hue { @keeper_of((burrow + 1) % 360) }
+
+fn PlainRing.door_before(self, burrow: Hue) -> Hue {
+  var at: Hue = (burrow + 359) % 360
+  while not @is_open(at) { at = (at + 359) % 360 }
+  at
+}
+
+// Whether a place is from one angle, clockwise, to another, as it's seen from the middle.
+pub fn lies_between(at: Vec2, from: Int, to: Int) -> Bool {
+  modulo(layout.degrees_at(at) - F32(from), 360) <= F32((to - from).floor_mod(360))
+}
+
+// Whether a place is from the door before this keeper's to 8 degrees past its own.
+pub fn PlainRing.is_beside_arc(self, at: Vec2, keeper: Hue) -> Bool {
+  @burrows.size == 1 or lies_between(at, @door_before(keeper), keeper + 8)
+}
 
 pub fn PlainRing.is_right(self, burrow: Hue, reach: Reach) -> Bool {
   @burrows[burrow][Int(reach)] == @keeper_of(aim(burrow, reach))

@@ -1,0 +1,85 @@
+import ./deeds { Deed }
+import ./nuts { Body }
+import ./plain_ring { PlainRing }
+import ./session
+import ./wheel { Hue }
+import ./world { World, most_nuts }
+
+const the_400_nuts: List<Hue> = List.filled_by(400, k => k * 137 % 360)
+
+fn settle(edit world: World) {
+  world.step()
+  while world.nuts.bodies.any((_, body) => body.stage is not :hoarded) { world.step() }
+}
+
+fn hoard_of(world: World, keeper: Hue) -> List<Body> {
+  world.nuts.bodies.values().filter(body => body.berth?.burrow == keeper)
+}
+
+// How many of them lie from one angle, clockwise, to another.
+fn count_between(bodies: [Body], from: Int, to: Int) -> Int {
+  bodies.count(body => plain_ring.lies_between(body.at, from, to))
+}
+
+// The number of nuts that don't lie beside their keepers' arcs.
+fn count_strays(world: World) -> Int {
+  plain = PlainRing(world.ring.burrows.keys())
+  world.nuts.bodies.count((_, body) => not plain.is_beside_arc(body.at, plain.keeper_of(body.hue)))
+}
+
+// Digs, lets the nuts settle, and returns those that moved and those that didn't.
+fn dig_and_settle(edit world: World, site: Hue) -> (List<Body>, List<Body>) {
+  before = copy world.nuts.bodies
+  world.dig(site)
+  settle(edit world)
+  (
+    world.nuts.bodies.filter((id, body) => body != before[id]).values(),
+    world.nuts.bodies.filter((id, body) => body == before[id]).values(),
+  )
+}
+
+test "in a full ring, each of three hoards lies beside its own arc" {
+  world = World([60, 180, 300], the_400_nuts)
+  expect count_strays(world) == 0
+  for (keeper, count, from, to) in [(60, 134, 300, 68), (180, 133, 60, 188), (300, 133, 180, 308)] {
+    hoard = hoard_of(world, Hue(keeper))
+    expect hoard.size == count and count_between(hoard, from, to) == count
+  }
+}
+
+test "a burrow that's dug just past a full hoard has none of that hoard behind it" {
+  var world = World([180], the_400_nuts)
+  (moved, stayed) = dig_and_settle(edit world, 200)
+  expect count_strays(world) == 0
+  expect moved.size == 22 and count_between(moved, 180, 208) == 22
+  expect stayed.size == 378 and count_between(stayed, 188, 200) == 0
+}
+
+test "a burrow that takes most of a full hoard leaves the rest beside their own arc" {
+  var world = World([180], the_400_nuts)
+  (moved, stayed) = dig_and_settle(edit world, 165)
+  expect count_strays(world) == 0
+  expect moved.size == 383 and count_between(moved, 173, 180) == 0
+  expect stayed.size == 17 and count_between(stayed, 165, 188) == 17
+}
+
+fn perform(edit world: World, deed: Deed) { deed.somewhere(edit world).carry_out(edit world) }
+
+test "no nut strays when seven keepers retire, the ring is filled and six more dig" {
+  set_time_limit(3m)
+  var world = session.first_world()
+  for _ in 0..7 { perform(edit world, :retire) }
+  while world.ring.nuts.size < most_nuts { perform(edit world, :scatter) }
+  settle(edit world)
+  for _ in 0..6 { perform(edit world, :dig) }
+  settle(edit world)
+  expect world.ring.burrows.size == 9 and world.nuts.bodies.size == 400
+  expect count_strays(world) == 0
+}
+
+test "400 nuts of one color each have a place of their own" {
+  world = World(session.first_world().ring.burrows.keys(), List.filled(400, 100))
+  hoard = hoard_of(world, 118)
+  expect hoard.size == 400 and hoard.all(body => body.stage is :hoarded and body.at.length() < 139)
+  expect hoard.all(body => hoard.count(other => (other.at - body.at).length() < 4) == 1)
+}

@@ -1,3 +1,4 @@
+import random
 import ./deeds { Deed }
 import ./nuts { Body }
 import ./plain_ring { PlainRing }
@@ -82,4 +83,75 @@ test "400 nuts of one color each have a place of their own" {
   hoard = hoard_of(world, 118)
   expect hoard.size == 400 and hoard.all(body => body.stage is :hoarded and body.at.length() < 139)
   expect hoard.all(body => hoard.count(other => (other.at - body.at).length() < 4) == 1)
+  expect_no_room_passed_over(world, hoard)
+}
+
+// Digs there if there's room, and otherwise retires that hue's keeper.
+fn reshape(edit world: World, site: Hue) {
+  if world.ring.has_room_at(site) {
+    world.dig(site)
+  } else {
+    world.retire(world.ring.keeper_of(site))
+  }
+}
+
+type Sites = List<Hue> where it.size <= 12
+
+test "a full ring of scattered colors lies beside the right arcs, whatever is dug and retired" (
+  first: Hue,
+  others: List<Hue>,
+  sites: Sites,
+  seed: u16,
+) {
+  set_time_limit(3m)
+  var luck = random.new(seed)
+  var world = World([first] + others, List.filled_by(400, _ => luck.below(360)))
+  expect count_strays(world) == 0
+  for site in sites {
+    reshape(edit world, site)
+    settle(edit world)
+    expect count_strays(world) == 0
+  }
+}
+
+test "a burrow can be dug anywhere in a full hoard, and strand no nut" {
+  set_time_limit(3m)
+  var world = World([350], the_400_nuts)
+  _ = dig_and_settle(edit world, (350 + each(3..=69) * 5) % 360)
+  expect count_strays(world) == 0
+}
+
+// No two nuts share a hollow, and none of those in `placed` passed over a free one that's within
+// its bounds, or a degree nearer to them.
+fn expect_no_room_passed_over(world: World, placed: [Body]) {
+  plain = PlainRing(world.ring.burrows.keys())
+  taken = Set.of(world.nuts.bodies.filter_map((_, body) => body.berth?.hollow))
+  expect taken.size == world.ring.nuts.size
+  free = List.filled_by(hollow_count, k => k).filter(k => not taken.has(k)).map(k => position(k))
+  for keeper, _ in world.ring.burrows {
+    hoard = placed.filter(body => plain.keeper_of(body.hue) == keeper)
+    farthest = hoard.map(body => plain.degrees_astray(body.at, keeper)).max() else continue
+    nearest_free = free.map(at => plain.degrees_astray(at, keeper)).min() else panic("none is free")
+    expect farthest == 0 or (nearest_free > 0 and farthest < nearest_free + 1)
+  }
+}
+
+type FewColors = List<Hue> where 1 <= it.size <= 4
+
+test "when nuts have only a few colors, those that don't fit lie in the nearest free places" (
+  first: Hue,
+  others: List<Hue>,
+  colors: FewColors,
+  sites: Sites,
+) {
+  set_time_limit(3m)
+  var world = World([first] + others, List.filled_by(400, k => colors[k % colors.size]))
+  expect_no_room_passed_over(world, world.nuts.bodies.values())
+  for site in sites {
+    before = copy world.nuts.bodies
+    reshape(edit world, site)
+    settle(edit world)
+    moved = world.nuts.bodies.filter((id, body) => body.berth != before[id].berth)
+    expect_no_room_passed_over(world, moved.values())
+  }
 }

@@ -51,6 +51,14 @@ pub fn Onlooker.act(edit self, intent: Intent) {
   // No nut jumps at the moment of a deed, and only scattering adds any.
   expect before.all((id, was) => @world.nuts.bodies.get(id) == was)
   expect intent is :scatter(_) or @world.nuts.bodies.size == before.size
+
+  // Each nut that stays put is still beside its keeper's arc.
+  for _, body in before {
+    keeper = @keepers[body.hue]
+    if body.stage is :hoarded and body.berth?.burrow == keeper {
+      expect @plain.is_beside_arc(body.at, keeper)
+    }
+  }
 }
 
 pub fn Onlooker.step(edit self) {
@@ -222,5 +230,7 @@ fn Onlooker.watch_nut(edit self, was: Body, now: Body, keeper: Hue) {
   if was.stage is :hoarded {
     expect now.stage is :hoarded and now.at == was.at
     expect now.height <= was.height and now.shine <= was.shine
+  } else if now.stage is :hoarded {
+    expect @plain.is_beside_arc(now.at, keeper)
   }
 }

@@ -49,6 +49,13 @@ pub fn PlainRing.is_beside_arc(self, at: Vec2, keeper: Hue) -> Bool {
   @burrows.size == 1 or lies_between(at, @door_before(keeper), keeper + 8)
 }
 
+// How many degrees a place is outside those bounds.
+pub fn PlainRing.degrees_astray(self, at: Vec2, keeper: Hue) -> F32 {
+  if @is_beside_arc(at, keeper) { return 0 }
+  angle = layout.degrees_at(at)
+  min(modulo(F32(@door_before(keeper)) - angle, 360), modulo(angle - F32(keeper + 8), 360))
+}
+
 pub fn PlainRing.is_right(self, burrow: Hue, reach: Reach) -> Bool {
   @burrows[burrow][Int(reach)] == @keeper_of(aim(burrow, reach))
 }

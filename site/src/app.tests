@@ -45,7 +45,7 @@ test "nuts are hoarded in their own colors behind the burrows, with bare ground 
   tab = open_clearing()
   expect look_around(tab, place(10, 124)).any(seen => seen.is_red())
   expect look_around(tab, place(222, 124)).any(seen => seen.is_blue())
-  expect look_around(tab, place(240, 124)).all(seen => seen.brightness() < 110)
+  expect look_around(tab, place(232, 124)).all(seen => seen.brightness() < 110)
 }
 
 test "a faint thread follows each shortcut" {
@@ -77,12 +77,13 @@ test "digging makes a burrow and a hoard, where the hint said that it would" {
   click_at(tab, door(242))
   watch(tab, 5s)
   expect look(tab, door(242) + vec2(-2, -10.5)).is_fur()
-  expect look_around(tab, place(242, 124)).any(seen => seen.is_blue())
+  expect look_around(tab, place(233, 124)).any(seen => seen.is_blue())
 }
 
-test "a retired keeper trots away, and leaves a dark ruin with no nuts behind it" {
+test "a retired keeper trots away, and leaves a dark ruin with no nuts leading up to it" {
   set_time_limit(3m)
   tab = open_clearing()
+  expect look_around(tab, place(216, 124)).any(seen => seen.is_blue())
   click_at(tab, door(222))
   watch(tab, 2s)
   expect look_around(tab, place(222, 144) - vec2(0, 5)).any(seen => seen.is_fur())
@@ -90,7 +91,7 @@ test "a retired keeper trots away, and leaves a dark ruin with no nuts behind it
   watch(tab, 3s)
   expect not look(tab, door(222) + vec2(-2, -10.5)).is_fur()
   expect not look(tab, door(222) + vec2(0, 3)).is_blue()
-  expect look_around(tab, place(222, 124)).all(seen => seen.brightness() < 110)
+  expect look_around(tab, place(216, 124)).all(seen => seen.brightness() < 110)
 }
 
 test "a shortcut to a ruin is dashed in red, until it's repaired" {
@@ -151,11 +152,12 @@ test "a search draws bright chords, which fade and leave a flower" {
 test "a ripple spreads from a new burrow, and passes" {
   set_time_limit(3m)
   tab = open_clearing()
+  ray = List.filled_by(9, k => place(87, 107 + F32(k)))
+  expect ray.all(at => look(tab, at).brightness() < 120)
   click_at(tab, door(95))
   watch(tab, 300ms)
 
   // By now it's about 18 units out, on the bare ground between two hoards.
-  ray = List.filled_by(9, k => place(95, 114 + F32(k)))
   expect ray.any(at => look(tab, at).brightness() > 170)
   watch(tab, 1s)
   expect ray.all(at => look(tab, at).brightness() < 120)

@@ -135,7 +135,7 @@ fn meet_keeper(edit world: World, edit runner: Runner, keeper: Hue) {
   match runner.errand {
     :file(nut) => {
       runner.load = none
-      world.nuts.file(nut, world.ring.nuts[nut])
+      world.nuts.file(nut, world.ring)
       runner.head_for(:done)
     }
     :search(nut) => {

@@ -86,6 +86,28 @@ test "400 nuts of one color each have a place of their own" {
   expect_no_room_passed_over(world, hoard)
 }
 
+// How far around the ring a nut lies from its keeper's door. It's negative before the door.
+fn degrees_past(body: Body, door: Hue) -> F32 {
+  layout.shortest_turn(F32(door), layout.degrees_at(body.at))
+}
+
+test "each opening hoard is one band that leads up to its door in order of color, among grass" {
+  world = session.first_world()
+  for door, _ in world.ring.burrows {
+    band = hoard_of(world, door).sorted_by(body => degrees_past(body, door))
+    expect degrees_past(band[band.size - 1], door) > 0
+    for k in 1..band.size {
+      // A nut is about 4.5 wide, so there's never room for another between two neighbors.
+      expect band[..k].any(earlier => (earlier.at - band[k].at).length() < 9)
+      expect band[..k].all(earlier => layout.shortest_turn(F32(earlier.hue), F32(band[k].hue)) > -6)
+    }
+
+    for _, other in world.nuts.bodies {
+      expect other.berth?.burrow == door or band.all(body => (body.at - other.at).length() > 14)
+    }
+  }
+}
+
 // Digs there if there's room, and otherwise retires that hue's keeper.
 fn reshape(edit world: World, site: Hue) {
   if world.ring.has_room_at(site) {

@@ -35,9 +35,9 @@ const lane_radius: F32 = 110
 pub fn Nuts.new() -> Nuts { Nuts {} }
 
 // Puts a nut straight into its hoard.
-pub fn Nuts.stock(edit self, id: NutId, nut: Nut) {
-  berth = @berth_for(nut)
-  @bodies[id] = Body { hue: nut.hue, at: hoards.position(berth.hollow), stage: :hoarded, berth }
+pub fn Nuts.stock(edit self, id: NutId, ring: Ring) {
+  (hue, berth) = (ring.nuts[id].hue, @berth_for(id, ring))
+  @bodies[id] = Body { hue, at: hoards.position(berth.hollow), stage: :hoarded, berth }
 }
 
 pub fn Nuts.toss(edit self, id: NutId, hue: Hue, from: Vec2, to: Vec2) {
@@ -49,8 +49,8 @@ pub fn Nuts.carry(edit self, id: NutId, at: Vec2) {
 }
 
 // A nut that's been brought to its keeper's door hops the rest of the way.
-pub fn Nuts.file(edit self, id: NutId, nut: Nut) {
-  @bodies[id] = Body { ..@bodies[id], stage: :migrating(0), berth: @berth_for(nut) }
+pub fn Nuts.file(edit self, id: NutId, ring: Ring) {
+  @bodies[id] = Body { ..@bodies[id], stage: :migrating(0), berth: @berth_for(id, ring) }
 }
 
 pub fn Nuts.remove(edit self, id: NutId) { @bodies.swap_remove(id) }
@@ -80,9 +80,10 @@ pub fn Nuts.step(edit self, ring: Ring, seconds: F32) {
   for _, edit body in @bodies { body.step(seconds) }
 }
 
-fn Nuts.berth_for(self, nut: Nut) -> Berth {
+fn Nuts.berth_for(self, id: NutId, ring: Ring) -> Berth {
+  nut = ring.nuts[id]
   taken = Set.of(@bodies.filter_map((_, body) => body.berth?.hollow))
-  Berth { burrow: nut.keeper, hollow: hoards.hollow_for(nut, taken) }
+  Berth { burrow: nut.keeper, hollow: hoards.hollow_for(nut, ring, taken) }
 }
 
 // Sends on each nut that's in the hoard of someone who's no longer its keeper.
@@ -105,7 +106,7 @@ fn Nuts.hand_over(edit self, ring: Ring) {
 
   interval = min(0.16, 4 / F32(leaving.size + 1))
   for turn, id in leaving {
-    @bodies[id].berth = @berth_for(ring.nuts[id])
+    @bodies[id].berth = @berth_for(id, ring)
     @bodies[id].stage = :migrating(0.6 + F32(turn) * interval)
   }
 }

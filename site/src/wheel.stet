@@ -38,7 +38,15 @@ pub fn Arc.has(self, hue: Hue) -> Bool {
   clockwise(hue, @end) < @size()
 }
 
+// How many degrees a hue is from the nearest one in the arc.
+pub fn Arc.gap_to(self, hue: Hue) -> Hue {
+  if @has(hue) { 0 } else { min(clockwise(@end, hue), clockwise(hue, turned(@after, 1))) }
+}
+
 expect clockwise(350, 10) == 20 and clockwise(10, 350) == 340 and clockwise(7, 7) == 0
 expect turned(350, 45) == 35
 expect apart(350, 10) == 20 and apart(10, 350) == 20
 expect Arc { after: 350, end: 10 }.size() == 20 and Arc { after: 9, end: 9 }.size() == 360
+
+expect [348, 350, 351, 10, 11].map(hue => Arc { after: 350, end: 10 }.gap_to(Hue(hue)))
+  == [3, 1, 0, 0, 1]

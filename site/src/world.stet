@@ -53,7 +53,7 @@ pub fn World.new(burrows: [Hue], stock: [Hue], seed: Int = 1) -> World {
   var nuts = Nuts()
   for hue in stock {
     id = ring.scatter(hue)
-    nuts.stock(id, ring.nuts[id])
+    nuts.stock(id, ring)
   }
 
   World { ring, nuts, luck: random.new(seed) }

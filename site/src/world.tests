@@ -1,17 +1,17 @@
 import ./deeds { Deed }
 import ./layout
 import ./onlooker { Onlooker, Sight }
+import ./plain_ring { PlainRing }
 import ./touch { Intent }
 
 fn run_for(edit world: World, seconds: Int) {
   for _ in 0..seconds * 60 { world.step() }
 }
 
-// The burrow that each nut is lying nearest to, which is whose it looks to be.
-fn seen_keepers(world: World) -> List<Hue?> {
-  world.nuts.bodies.map((_, body) => {
-    world.ring.burrows.keys().min_by(burrow => (layout.door(burrow) - body.at).length())
-  })
+// The door that each nut leads up to or lies just past, which is whose it looks to be.
+fn seen_keepers(world: World) -> List<Hue> {
+  plain = PlainRing(world.ring.burrows.keys())
+  world.nuts.bodies.map((_, body) => plain.keeper_of((layout.hue_at(body.at) + 352) % 360))
 }
 
 test "digging sends the nuts in the new arc to the new hoard, and the rest don't stir" {

@@ -37,6 +37,43 @@ test "each button does its deed somewhere, and so does its key" {
   expect figures(tab) == "10 160 2"
 }
 
+fn hold(tab: BrowserTab, key: Str, repeats: Int) {
+  tab.key_down(key)
+  for _ in 0..repeats { tab.key_repeat(key) }
+  tab.key_up(key)
+}
+
+test "holding R or D acts once, and quick presses all count" {
+  set_time_limit(3m)
+  tab = open_undrawn()
+  hold(tab, "r", 12)
+  expect figures(tab) == "9 150 0"
+  tab.press("r")
+  tab.press("r")
+  expect figures(tab) == "7 150 0"
+  hold(tab, "d", 30)
+  expect figures(tab) == "8 150 0"
+}
+
+test "holding P pauses once, and holding S searches once" {
+  set_time_limit(3m)
+  tab = open_undrawn()
+  hold(tab, "p", 1)
+  expect tab.attribute("Pause", "aria-pressed") == "true"
+  hold(tab, "s", 30)
+  wait(1m)
+  expect figures(tab) == "10 149 1"
+}
+
+test "an arrow and N go on repeating while they're held" {
+  set_time_limit(3m)
+  tab = open_undrawn()
+  hold(tab, "right", 32)
+  expect tab.texts(css(".hint")) == ["Dig here, and take 8 nuts from Fern"]
+  hold(tab, "n", 9)
+  expect figures(tab) == "10 210 0"
+}
+
 test "the last keeper stays, and the page says why" {
   set_time_limit(3m)
   tab = open_undrawn()

@@ -74,6 +74,34 @@ test "an arrow and N go on repeating while they're held" {
   expect figures(tab) == "10 210 0"
 }
 
+// The page's words, which buttons are on, and where the cursor is.
+fn effects(tab: BrowserTab) -> Text {
+  if tab.count(css(".cursor")) == 0 { return tab.screen() }
+  cursor = tab.bounding_box(css(".cursor"))
+  "{tab.screen()} {cursor.x}, {cursor.y}"
+}
+
+test "every held key acts as one press, except that N and the arrows act on each repeat" {
+  set_time_limit(5m)
+  (held, tapped) = (open_undrawn(), open_undrawn())
+  for k, command in commands {
+    // An odd number of repeats would undo a toggle.
+    (key, repeats) = (command.keys, k % 3 * 2 + 1)
+    goes_on = key is "n" | "left" | "right" | "up" | "down"
+    held.key_down(key)
+    tapped.press(key)
+    for _ in 0..repeats {
+      wait(600ms)
+      held.key_repeat(key)
+      if goes_on { tapped.press(key) }
+    }
+
+    held.key_up(key)
+    if key == "s" { wait(20s) }
+    expect (key, effects(held)) == (key, effects(tapped))
+  }
+}
+
 test "the last keeper stays, and the page says why" {
   set_time_limit(3m)
   tab = open_undrawn()

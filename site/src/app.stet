@@ -46,7 +46,10 @@ view Page() {
 
   <main
     class="dark"
-    on.keydown={if @keys.press(event, controls.commands) is some(order) { controls.obey(order) }}
+    on.keydown={
+      order = @keys.press(event, controls.commands) else return
+      if order.repeats() or not event.repeat { controls.obey(order) }
+    }
   >
     <canvas
       id="clearing"

@@ -9,6 +9,9 @@ import ./session { Pace }
 
 pub type Order = deed(Deed) | point(Vec2) | pause | help
 
+// Whether its key goes on acting while it's held. Any other acts once for each press.
+pub fn Order.repeats(self) -> Bool { self is :deed(:scatter) | :point(_) }
+
 pub const commands: List<Command<Order>> = [
   Command { id: :deed(:dig), label: "Dig a burrow", keys: "d" },
   Command { id: :deed(:retire), label: "Retire a burrow", keys: "r" },

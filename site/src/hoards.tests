@@ -39,6 +39,15 @@ fn dig_and_settle(edit world: World, site: Hue) -> (List<Body>, List<Body>) {
   )
 }
 
+// The claims know where a hollow is only by its bearing.
+test "each hollow is seen in the degree before its bearing" {
+  for hollow in 0..hollow_count {
+    expect 0.01
+      < -layout.shortest_turn(F32(bearing(hollow)), layout.degrees_at(position(hollow)))
+      < 0.99
+  }
+}
+
 test "in a full ring, each of three hoards lies beside its own arc" {
   world = World([60, 180, 300], the_400_nuts)
   expect count_strays(world) == 0

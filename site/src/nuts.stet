@@ -1,7 +1,7 @@
 // The nuts as they're seen. When the ledger gives one a new keeper, it hops along to that hoard.
 import math { pi }
 import shading { Vec2, saturate, sin, vec2 }
-import ./hoards { Hollow }
+import ./hoards { Hollow, is_beside_arc, is_lasting }
 import ./layout
 import ./ring { Nut, NutId, Ring }
 import ./wheel { Hue }
@@ -80,7 +80,24 @@ pub fn Nuts.step(edit self, ring: Ring, seconds: F32) {
   for _, edit body in @bodies { body.step(seconds) }
 }
 
+spec fn Nuts.is_free(self, hollow: Hollow) -> Bool {
+  every _, body in @bodies { body.berth?.hollow != hollow }
+}
+
+// Every berth is chosen here.
 fn Nuts.berth_for(self, id: NutId, ring: Ring) -> Berth {
+  // While there's room, no nut is put on another, out of bounds, or where it could be stranded.
+  spec kept = ring.nuts[id]
+  claim result.burrow == kept.keeper
+  claim every hollow: Hollow {
+    if @is_free(hollow) {
+      @is_free(result.hollow)
+        and (is_beside_arc(result.hollow, kept.keeper, ring)
+          or not is_beside_arc(hollow, kept.keeper, ring))
+        and (is_lasting(result.hollow, kept) or not is_lasting(hollow, kept))
+    }
+  }
+
   nut = ring.nuts[id]
   taken = Set.of(@bodies.filter_map((_, body) => body.berth?.hollow))
   Berth { burrow: nut.keeper, hollow: hoards.hollow_for(nut, ring, taken) }

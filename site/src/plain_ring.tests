@@ -2,6 +2,7 @@
 // degree at a time, and shares no code with the ledger or the runners.
 import shading { Vec2, modulo }
 import ./layout
+import ./names { name_of }
 import ./ring { Ring }
 import ./shortcuts { Reach }
 import ./wheel { Hue }
@@ -102,4 +103,30 @@ pub fn PlainRing.expect_same_as(self, ring: Ring) {
   for burrow, known in ring.burrows {
     expect @burrows.get(burrow) == [known.half, known.quarter, known.eighth]
   }
+}
+
+fn steps_between(from: Hue, to: Hue) -> Int {
+  var steps = 1
+  while (from + steps) % 360 != to { steps += 1 }
+  steps
+}
+
+// What a lesson's card should say at a door that isn't the color's keeper's.
+pub fn PlainRing.card(self, here: Hue, color: Hue?) -> List<Text> {
+  known = @burrows[here]
+  rows = [
+    ("next door", @next_door(here), true),
+    ("eighth", known[2], @is_right(here, :eighth)),
+    ("quarter", known[1], @is_right(here, :quarter)),
+    ("half", known[0], @is_right(here, :half)),
+  ]
+
+  rows.map(((label, end, is_right)) => {
+    var row = "{label} {name_of(end)} {steps_between(here, end)}°"
+    if not @is_open(end) { row.add(" ruin") } else if not is_right { row.add(" outdated") }
+    target = color else return row
+    if end == @longest_way(here, target) { return "{row} taken" }
+    is_longer = steps_between(here, end) > steps_between(here, target)
+    "{row} {if is_longer { "overshoots" } else { "shorter" }}"
+  })
 }

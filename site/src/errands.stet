@@ -86,7 +86,7 @@ fn arrive(edit world: World, edit runner: Runner) {
       runner.head_for(:homeward(world.burrow_near(at)), pause: 0.9)
     }
     :homeward(_) => runner.head_for(:done)
-    :done => {}
+    :wait(_) | :done => {}
   }
 }
 
@@ -147,5 +147,6 @@ fn meet_keeper(edit world: World, edit runner: Runner, keeper: Hue) {
       world.repair(home, reach)
       runner.head_for(:done)
     }
+    :lesson => panic("a lesson directs its own runner")
   }
 }

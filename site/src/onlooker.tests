@@ -125,6 +125,7 @@ fn Onlooker.target_of(self, errand: Errand, before: World) -> Hue? {
   match errand {
     :file(nut) | :search(nut) => before.nuts.bodies.get(nut)?.hue
     :scout(home, reach) => plain_ring.aim(home, reach)
+    :lesson => panic("a lesson's runner is among the world's")
   }
 }
 
@@ -145,6 +146,7 @@ fn Onlooker.watch_arrival(edit self, was: Runner, now: Runner, target: Hue?) {
     :fetch(nut, _) => expect now.errand == :search(nut) and now.leg is :sow(_, _)
     :sow(_, _) => expect now.leg is :homeward(_)
     :homeward(_) | :done => expect now.leg is :done
+    :wait(_) => panic("only a lesson's runner waits")
   }
 }
 
@@ -166,6 +168,7 @@ fn Onlooker.watch_door(edit self, runner: Runner, burrow: Hue, target: Hue?) {
       :file(_) => :porter_hop
       :search(_) => :searcher_hop
       :scout(_, _) => :scout_hop
+      :lesson => panic("a lesson's runner hopped by itself")
     })
   } else if runner.errand is :search(nut) {
     expect runner.leg == :approach(burrow) or runner.leg == :fetch(nut, @world.nuts.bodies[nut].at)

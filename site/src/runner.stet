@@ -1,14 +1,15 @@
-// A runner, and how it moves. errands.stet decides where it goes next.
+// A runner, and how it moves. errands.stet decides where it goes next, or else lesson.stet.
 import shading { Vec2, direction, saturate, sin, vec2 }
 import ./layout
 import ./ring { NutId }
 import ./shortcuts { Reach }
 import ./wheel { Hue }
 
-pub type Errand = file(NutId) | search(NutId) | scout(burrow: Hue, reach: Reach)
+pub type Errand = file(NutId) | search(NutId) | scout(burrow: Hue, reach: Reach) | lesson
 
 // One stretch of a run. Only a `hop` follows what a keeper knows. A `retreat` comes back from a hop
-// that ended at a ruin, and an `approach` is any other way of getting to a burrow.
+// that ended at a ruin, and an `approach` is any other way of getting to a burrow. Only a lesson's
+// runner will `wait`.
 pub type Leg =
   | approach(burrow: Hue)
   | hop(from: Hue, to: Hue)
@@ -16,6 +17,7 @@ pub type Leg =
   | fetch(nut: NutId, at: Vec2)
   | sow(nut: NutId, at: Vec2)
   | homeward(burrow: Hue)
+  | wait(burrow: Hue)
   | done
 
 // `target` is the color whose keeper it's looking for, and `asked` has the keepers that it has met.
@@ -48,7 +50,7 @@ pub fn Runner.head_for(edit self, leg: Leg, pause: F32 = 0.25) {
     :approach(burrow) | :hop(_, burrow) | :retreat(_, burrow) | :homeward(burrow) =>
       layout.door(burrow)
     :fetch(_, at) | :sow(_, at) => at
-    :done => @at
+    :wait(_) | :done => @at
   }
 }
 
@@ -56,7 +58,7 @@ pub fn Runner.head_for(edit self, leg: Leg, pause: F32 = 0.25) {
 pub fn Runner.step(edit self, seconds: F32) -> Bool {
   @presence = saturate(@presence + (if @leg is :done { -seconds } else { seconds }) * 4)
   @pause -= seconds
-  is_resting = @pause > 0 or @leg is :done
+  is_resting = @pause > 0 or @leg is :wait(_) | :done
   @pace = saturate(@pace + (if is_resting { -seconds } else { seconds }) * 6)
   if is_resting { return false }
 

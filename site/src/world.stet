@@ -8,6 +8,7 @@ import ./garden { Garden }
 import ./hoards
 import ./journal { Journal }
 import ./layout
+import ./lesson { Lesson, Request }
 import ./mounds { Mounds }
 import ./nuts { Nuts, is_home }
 import ./ring { NutId, Ring }
@@ -35,6 +36,7 @@ pub data World {
   bursts: List<Burst> = [],
   journal: Journal = Journal(),
   scout_readiness: F32 = 0,
+  lesson: Lesson? = none,
   luck: random.Rng,
   time: F64 = 0.0,
 }
@@ -78,6 +80,7 @@ pub fn World.dig(edit self, hue: Hue) {
   }
 
   if not @ring.dig(hue) { return }
+  if edit @lesson is some(open) { open.follow(@ring) }
   @bursts.push(Burst { kind: :earth, at: layout.door(hue), hue, radius: 34 })
   moved = @ring.count_in(@ring.arc_of(hue))
   @journal.add(:dug(hue, @ring.next_door(hue), moved, @ring.nuts.size - moved))
@@ -100,6 +103,7 @@ pub fn World.retire(edit self, burrow: Hue) {
   }
 
   if not @ring.retire(burrow) { return }
+  if edit @lesson is some(open) { open.follow(@ring) }
   @bursts.push(Burst { kind: :earth, at: layout.door(burrow), hue: burrow, radius: 24 })
   @journal.add(:retired(burrow, @ring.keeper_of(burrow), @ring.count_in(@ring.arc_of(burrow))))
 }
@@ -164,6 +168,19 @@ pub fn World.forget(edit self, burrow: Hue, ruin: Hue) {
   @journal.add(:dead_end(burrow, ruin))
 }
 
+pub fn World.toggle_lesson(edit self) { @lesson = if @lesson is none { Lesson() } else { none } }
+
+// Returns false if there's no lesson, or it isn't the time for that.
+pub fn World.teach(edit self, request: Request) -> Bool {
+  if edit @lesson is some(open) { open.grant(request, @ring) } else { false }
+}
+
+fn World.step_lesson(edit self) {
+  finished = if edit @lesson is some(open) { open.step(@ring, step_seconds) } else { none }
+  if finished is :retreat(ruin, burrow) { @forget(burrow, ruin) }
+  if finished is :hop(_, door) | :approach(door) and @ring.burrows.has(door) { @mounds.stir(door) }
+}
+
 pub fn World.burrow_near(self, at: Vec2) -> Hue { @ring.nearest_burrow(layout.hue_at(at)) }
 
 // Whether a runner has already been sent for this nut.
@@ -183,4 +200,5 @@ pub fn World.step(edit self) {
   bursts.age(edit @bursts, step_seconds)
   chords.fade(edit @chords, step_seconds)
   errands.step(edit self, step_seconds)
+  @step_lesson()
 }

@@ -55,12 +55,12 @@ pub fn runs(world: World) -> List<Beam> {
 
 fn run(chord: Chord) -> Beam {
   color = match chord.errand {
-    :search(_) => (color_of(F32(chord.hue)) + 0.05) * 3
+    :search(_) | :lesson => (color_of(F32(chord.hue)) + 0.05) * 3
     :file(_) => color_of(F32(chord.hue)) * 0.8
     :scout(_, _) => rgb(0.4, 0.48, 0.56)
   }
 
-  is_search = chord.errand is :search(_)
+  is_search = chord.errand is :search(_) | :lesson
   Beam {
     from: chord.from,
     to: chord.to,

@@ -5,11 +5,13 @@ import ./names { name_of }
 import ./ring { Ring }
 import ./route
 import ./runner { Leg, Runner }
+import ./shortcuts { Reach }
+import ./threads
 import ./ways { Offer }
 import ./wheel { Hue }
 
 // What the viewer can ask of an open lesson.
-pub type Request = door(Hue) | color(Hue) | hop | again | choose
+pub type Request = door(Hue) | color(Hue) | hop | again | choose | repair
 
 // `doors` has those that the runner has waited at, in order.
 pub data Trip { doors: List<Hue>, dead_ends: Size = 0 }
@@ -25,7 +27,12 @@ pub data Run {
 }
 
 // There's a run as soon as there's a door. `last_trip` is the latest that was finished before it.
-pub type Lesson { pub readonly run: Run? = none, pub readonly last_trip: Trip? = none }
+// Scouts only set out while it `is_repairing`.
+pub type Lesson {
+  pub readonly run: Run? = none,
+  pub readonly last_trip: Trip? = none,
+  pub readonly is_repairing: Bool = false,
+}
 
 pub fn Lesson.new() -> Lesson { Lesson {} }
 
@@ -54,6 +61,7 @@ pub fn Lesson.grant(edit self, request: Request, ring: Ring) -> Bool {
     }
     (:hop, _, _) => return @hop(ring)
     (:choose, _, _) => (@run, @last_trip) = (none, none)
+    (:repair, _, _) => @is_repairing = needs_repair(ring)
     else => return false
   }
 
@@ -79,7 +87,15 @@ pub fn Lesson.follow(edit self, ring: Ring) {
 
 // Returns the leg that the runner has just finished, if it has.
 pub fn Lesson.step(edit self, ring: Ring, seconds: F32) -> Leg? {
+  if @is_repairing { @is_repairing = needs_repair(ring) }
   if edit @run is some(run) { run.step(ring, seconds) } else { none }
+}
+
+// The threads wouldn't do for this, since they're a step behind the ledger.
+fn needs_repair(ring: Ring) -> Bool {
+  ring.burrows.any((burrow, _) => {
+    Reach.all.any(reach => threads.condition_of(ring, burrow, reach) != :sound)
+  })
 }
 
 // Until there's a color, the runner wears its door's.

@@ -169,3 +169,60 @@ test "Again in the middle of a run keeps the last finished result, and Choose fo
   expect lesson_of(world).last_trip == Trip { doors: [12, 196, 222, 262] }
   expect world.teach(:hop) and world.teach(:choose) and lesson_of(world) == Lesson()
 }
+
+fn to_repair(world: World) -> Int { world.threads.needing_repair().size }
+
+test "a shortcut to a ruin waits to be tried, and Repair then shortens the run" {
+  var world = opening_lesson(12, 250)
+  _ = finish(edit world)
+  world.retire(196)
+  run_for(edit world, 60)
+  expect to_repair(world) == 5 and world.runners.is_empty()
+
+  expect world.teach(:again) and card(world)[3] == "half Sky 184° ruin taken"
+  hop(edit world)
+  expect run_of(world).runner.at == door(12) and world.journal.entries[0].news == :dead_end(12, 196)
+  expect card(world)[2..] == ["quarter Fern 106° taken", "half Amber 36° outdated shorter"]
+  expect finish(edit world) == "3 hops and 1 dead end, Poppy → Fern → Azure → Indigo"
+  expect lesson_of(world).last_trip == Trip { doors: [12, 196, 222, 262] }
+
+  expect world.teach(:repair)
+  run_for(edit world, 60)
+  expect to_repair(world) == 0 and world.teach(:again)
+  expect finish(edit world) == "2 hops and no dead ends, Poppy → Azure → Indigo"
+}
+
+test "scouts wait again once all is repaired, or if it already was, until the lesson closes" {
+  var world = opening_lesson(12, 250)
+  expect world.teach(:repair)
+  world.retire(196)
+  run_for(edit world, 30)
+  expect to_repair(world) == 5
+
+  // This asks before the threads have caught up with the ledger.
+  world.dig(196)
+  run_for(edit world, 1)
+  world.retire(70)
+  expect world.teach(:repair)
+  run_for(edit world, 60)
+  expect to_repair(world) == 0
+
+  world.retire(196)
+  run_for(edit world, 30)
+  expect to_repair(world) > 0 and world.runners.is_empty()
+  world.toggle_lesson()
+  run_for(edit world, 60)
+  expect to_repair(world) == 0
+}
+
+test "runners that are out finish during a lesson, and the viewer's deeds play out" {
+  var world = session.first_world()
+  world.retire(196)
+  while world.runners.is_empty() { world.step() }
+  world.toggle_lesson()
+  world.search(0)
+  world.scatter(door(0) / 2, 6)
+  run_for(edit world, 60)
+  expect to_repair(world) == 4 and world.ring.planted == 1 and world.runners.is_empty()
+  expect world.nuts.bodies.count((_, body) => body.stage is :hoarded) == 155
+}

@@ -1,5 +1,5 @@
 // What the clearing does when it's left to itself: nuts fall, searches set out, and keepers come
-// and go.
+// and go. It holds still for a lesson.
 import ./deeds { Deed }
 import ./layout
 import ./world { World }
@@ -19,6 +19,8 @@ pub fn Whims.stand_back(edit self) {
 }
 
 pub fn Whims.step(edit self, edit world: World, seconds: F32) {
+  if world.lesson is not none { return }
+
   if is_due(edit @search, seconds) {
     @search = 3 + world.chance() * 3
     Deed.search.somewhere(edit world).carry_out(edit world)

@@ -20,3 +20,13 @@ test "the ring keeps its shape for half a minute after the viewer acts" {
   whims.step(edit world, 1)
   expect world.ring.burrows.size == 2
 }
+
+test "nothing happens by itself while a lesson is open" {
+  var world = World([0], [5]), whims = Whims()
+  world.toggle_lesson()
+  for _ in 0..300 { whims.step(edit world, 1) }
+  expect world.ring == World([0], [5]).ring and world.runners.is_empty()
+  world.toggle_lesson()
+  whims.step(edit world, 1)
+  expect world.runners.size == 1
+}

@@ -1,12 +1,14 @@
 // An onlooker runs a world for a test, and checks every frame of it against a plain ring. It keeps
 // that ring up to date from the deeds, and from what it sees the runners do.
 import ./layout { door }
+import ./lesson { Request, Run, Trip }
 import ./nuts { Body }
 import ./plain_ring { PlainRing }
 import ./ring { NutId }
 import ./runner { Errand, Runner }
 import ./shortcuts { Reach }
 import ./touch { Intent }
+import ./ways { in_words }
 import ./wheel { Hue }
 import ./world { World }
 
@@ -23,11 +25,13 @@ pub type Sight =
   | planting
 
 // `keepers` has the keeper of each hue, which would be slow to walk to for every nut on every
-// frame.
+// frame. `trip` is what it has seen of a lesson's run, and `has_ended` whether that's over.
 pub type Onlooker {
   pub world: World,
   plain: PlainRing,
   keepers: List<Hue>,
+  trip: Trip = Trip { doors: [] },
+  has_ended: Bool = false,
   pub readonly sights: Set<Sight> = Set(),
 }
 
@@ -47,6 +51,7 @@ pub fn Onlooker.act(edit self, intent: Intent) {
 
   @keepers = @plain.keepers()
   @plain.expect_same_as(@world.ring)
+  @watch_lesson()
 
   // No nut jumps at the moment of a deed, and only scattering adds any.
   expect before.all((id, was) => @world.nuts.bodies.get(id) == was)
@@ -66,6 +71,8 @@ pub fn Onlooker.step(edit self) {
   @world.step()
   @expect_wrong_shortcuts_marked()
   @watch_runners(before)
+  @watch_lesson_runner(before)
+  @watch_lesson()
   @watch_nuts(before)
   @plain.expect_same_as(@world.ring)
 }
@@ -178,6 +185,67 @@ fn Onlooker.watch_door(edit self, runner: Runner, burrow: Hue, target: Hue?) {
       @plain.repair(home, reach)
       @sights.add(:repair)
     }
+  }
+}
+
+// ## A lesson
+
+pub fn Onlooker.teach(edit self, request: Request) {
+  before = copy @world
+  is_granted = @world.teach(request)
+  expect @world.nuts.bodies == before.nuts.bodies and @world.ring == before.ring
+  if not is_granted { expect @world.lesson == before.lesson }
+  run = copy @world.lesson?.run else return
+  if request == :hop {
+    (door, color) = (@trip.doors[@trip.doors.size - 1], run.color)
+    is_waiting = before.lesson?.run?.runner.leg == :wait(door) and not @has_ended
+    expect is_granted == (is_waiting and color is not none)
+    if is_granted {
+      expect run.runner.leg == :hop(door, @plain.longest_way(door, run.runner.target))
+    }
+  } else if is_granted and request is :door(_) | :color(_) | :again {
+    (@trip, @has_ended) = (Trip { doors: [@plain.keeper_of(run.start)] }, false)
+  }
+
+  @watch_lesson()
+}
+
+// The lesson's runner takes its turn after all the others.
+fn Onlooker.watch_lesson_runner(edit self, before: World) {
+  was = before.lesson?.run?.runner else return
+  now = copy @world.lesson?.run?.runner else panic("a lesson's runner has gone")
+  expect (now.at - was.at).length() < 1.5 and now.load is none
+  if now.leg == was.leg { return }
+  if was.leg is :retreat(ruin, burrow) and not @plain.is_open(ruin) { @plain.forget(burrow, ruin) }
+  match was.leg {
+    :hop(from, ruin) if not @plain.is_open(ruin) => {
+      expect now.at == door(ruin) and now.leg == :retreat(ruin, from)
+      @trip.dead_ends += 1
+    }
+    :hop(_, burrow) | :retreat(_, burrow) | :approach(burrow) => {
+      is_open = @plain.is_open(burrow)
+      expect now.at == door(burrow)
+      expect now.leg == if is_open { :wait(burrow) } else { :approach(@plain.keeper_of(burrow)) }
+      if is_open and @trip.doors.last() != burrow { @trip.doors.push(burrow) }
+    }
+    else => panic("a lesson's runner set out by itself")
+  }
+}
+
+// The card is right whenever anyone could read it.
+fn Onlooker.watch_lesson(edit self) {
+  open = copy @world.lesson else return
+  run = open.run else return
+  if run.color is none { @trip.doors = [@plain.keeper_of(@trip.doors[0])] }
+  here = @trip.doors[@trip.doors.size - 1]
+  is_at_door = run.runner.leg == :wait(here) and run.runner.at == door(here)
+  if is_at_door and run.color is some(color) and @keepers[color] == here { @has_ended = true }
+  expect run.trip == @trip and run.is_over == @has_ended
+  card = in_words(open.offers(@world.ring))
+  if is_at_door and not @has_ended {
+    expect @plain.is_open(here) and card == @plain.card(here, run.color)
+  } else {
+    expect card.is_empty()
   }
 }
 

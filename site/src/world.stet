@@ -168,7 +168,9 @@ pub fn World.forget(edit self, burrow: Hue, ruin: Hue) {
   @journal.add(:dead_end(burrow, ruin))
 }
 
-pub fn World.toggle_lesson(edit self) { @lesson = if @lesson is none { Lesson() } else { none } }
+pub fn World.toggle_lesson(edit self) {
+  @lesson = if @lesson is none { Lesson() } else { none }
+}
 
 // Returns false if there's no lesson, or it isn't the time for that.
 pub fn World.teach(edit self, request: Request) -> Bool {

@@ -1,5 +1,6 @@
 import ./deeds { Deed }
 import ./layout
+import ./lesson { Request }
 import ./onlooker { Onlooker, Sight }
 import ./plain_ring { PlainRing }
 import ./touch { Intent }
@@ -151,4 +152,79 @@ test "that holds in a long, busy run, in which runners meet everything that they
 
   play(edit onlooker, moves)
   expect Sight.all.filter(sight => not onlooker.sights.has(sight)).is_empty()
+}
+
+// A lesson is asked for something, and then a deed may catch its runner at the door or halfway.
+data Turn { request: Request, deed: Deed?, site: Site, tenths: Int where 0 <= it <= 15 }
+
+// Returns the most dead ends that any run met.
+fn play_lesson(edit onlooker: Onlooker, turns: [Turn]) -> Int {
+  onlooker.world.toggle_lesson()
+  var searches = 0, ruin: Hue = 0, dead_ends = 0
+  for turn in turns {
+    onlooker.teach(turn.request)
+    if turn.deed is some(deed) {
+      intent = Move { deed, tenths: 0, site: turn.site }.intent(edit onlooker.world, ruin)
+      if intent is :search(_) { searches += 1 }
+      if intent is :retire(burrow) { ruin = burrow }
+      onlooker.act(intent)
+    }
+
+    for _ in 0..turn.tenths * 6 { onlooker.step() }
+    onlooker.teach(:hop)
+    for _ in 0..turn.tenths * 6 { onlooker.step() }
+    dead_ends = max(dead_ends, onlooker.world.lesson?.run?.trip.dead_ends else 0)
+  }
+
+  // Hopping on ends any run, and Repair mends every shortcut.
+  onlooker.teach(:repair)
+  for _ in 0..600 {
+    onlooker.teach(:hop)
+    for _ in 0..60 { onlooker.step() }
+    is_running =
+      onlooker.world.lesson?.run is some(run) and run.color is not none and not run.is_over
+    if is_at_rest(onlooker.world) and not is_running {
+      expect onlooker.is_up_to_date() and onlooker.world.ring.planted == searches
+      expect_every_nut_home(onlooker.world)
+      return dead_ends
+    }
+  }
+
+  panic("the lesson never came to rest")
+}
+
+test "whatever is done in a lesson, its card and its runner agree with a plain ring" (
+  start: Hue,
+  color: Hue,
+  turns: List<Turn>,
+  seed: u8,
+) {
+  set_time_limit(3m)
+  var onlooker = Onlooker([20, 90, 130, 200, 300], [0, 20, 21, 100, 150, 250, 299], seed: seed)
+  picks = [Request.door(start), :color(color)].map(request => Turn {
+    request,
+    deed: none,
+    site: :roomy,
+    tenths: 0,
+  })
+
+  _ = play_lesson(edit onlooker, picks + turns)
+}
+
+test "that holds in a long lesson, while burrows keep retiring and being dug again" {
+  set_time_limit(3m)
+  var onlooker = Onlooker(List.filled_by(8, k => k * 45), List.filled_by(20, k => k * 137 % 360))
+  var turns = List<Turn>()
+  for round in 0..40 {
+    site: Site = if round % 2 == 0 { :ruin } else { :roomy }
+    turns.extend([
+      Turn { request: :choose, deed: :search, site, tenths: 0 },
+      Turn { request: :door(round * 77 % 360), deed: :retire, site, tenths: 0 },
+      Turn { request: :color((round * 77 + 300) % 360), deed: :retire, site, tenths: round % 16 },
+      Turn { request: :hop, deed: :dig, site, tenths: 15 },
+      Turn { request: if round % 5 == 0 { :repair } else { :again }, deed: :dig, site, tenths: 15 },
+    ])
+  }
+
+  expect play_lesson(edit onlooker, turns) > 0
 }

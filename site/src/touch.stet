@@ -11,6 +11,10 @@ pub type Intent =
   | retire(Hue)
   | search(NutId)
   | scatter(Vec2)
+  | pick_door(Hue)
+  | pick_color(Hue)
+  | pick_nut(NutId)
+  | no_pick
   | crowded
   | full
   | bare
@@ -24,25 +28,44 @@ const handful = 6
 const nut_radius: F32 = 2.4
 const keeper_half_width: F32 = 5
 
+type Spot = burrow(Hue) | nut(NutId) | wheel(Hue) | grass
+
 pub fn intent_at(world: World, point: Vec2) -> Intent {
+  if world.is_choosing() { return pick_at(world, point) }
+
   // A mound that's still rising or falling is left alone, so a touch that's late doesn't undo it.
   if world.mounds.all.any(mound => is_on_mound(point, mound.hue) and mound.is_changing()) {
     return :nothing
   }
 
+  match spot_at(world, point) {
+    :burrow(burrow) => if world.ring.burrows.size > 1 { :retire(burrow) } else { :last_burrow }
+    :nut(nut) => :search(nut)
+    :wheel(hue) => :dig(room_near(world.ring, hue) else return :crowded)
+    :grass => if world.ring.nuts.size < most_nuts { :scatter(point) } else { :full }
+  }
+}
+
+// A lesson takes a door first, and then a color.
+fn pick_at(world: World, point: Vec2) -> Intent {
+  has_door = world.lesson?.run is not none
+  match spot_at(world, point) {
+    :burrow(burrow) => :pick_door(burrow)
+    :nut(nut) if has_door => :pick_nut(nut)
+    :wheel(hue) if has_door => :pick_color(hue)
+    else => :no_pick
+  }
+}
+
+fn spot_at(world: World, point: Vec2) -> Spot {
   if burrow_at(world.ring, point) is some(burrow) {
     is_beside_keeper = (point.x - layout.door(burrow).x).abs() >= keeper_half_width
-    if is_beside_keeper and nut_near(world, point, nut_radius) is some(nut) { return :search(nut) }
-    return if world.ring.burrows.size > 1 { :retire(burrow) } else { :last_burrow }
+    if is_beside_keeper and nut_near(world, point, nut_radius) is some(nut) { return :nut(nut) }
+    return :burrow(burrow)
   }
 
-  if nut_near(world, point, 7) is some(nut) { return :search(nut) }
-  if (point.length() - ring_radius).abs() < 12 {
-    hue = room_near(world.ring, layout.hue_at(point)) else return :crowded
-    return :dig(hue)
-  }
-
-  if world.ring.nuts.size < most_nuts { :scatter(point) } else { :full }
+  if nut_near(world, point, 7) is some(nut) { return :nut(nut) }
+  if (point.length() - ring_radius).abs() < 12 { :wheel(layout.hue_at(point)) } else { :grass }
 }
 
 // Where two overlap, the lower one is in front.
@@ -57,10 +80,13 @@ fn is_on_mound(point: Vec2, burrow: Hue) -> Bool {
   ((point - layout.door(burrow) + vec2(0, 6)) / vec2(11, 14)).length() < 1
 }
 
+// A nut that's already being sought can still lend a lesson its color.
 fn nut_near(world: World, point: Vec2, reach: F32) -> NutId? {
   near = world.nuts.bodies.filter_map((id, body) => {
     distance = (body.at - point).length()
-    if distance < reach and world.can_search_for(id) { (distance, id) } else { none }
+    if distance >= reach { return none }
+    is_offered = if world.is_choosing() { body.stage is :hoarded } else { world.can_search_for(id) }
+    if is_offered { (distance, id) } else { none }
   })
 
   near.min_by(((distance, _)) => distance)?.1
@@ -83,7 +109,10 @@ pub fn Intent.carry_out(self, edit world: World) {
     :retire(burrow) => world.retire(burrow)
     :search(nut) => world.search(nut)
     :scatter(point) => world.scatter(point, handful)
-    :crowded | :full | :bare | :all_sought | :last_burrow | :nothing => {}
+    :pick_door(burrow) => _ = world.teach(:door(burrow))
+    :pick_color(hue) => _ = world.teach(:color(hue))
+    :pick_nut(nut) => _ = world.teach(:color(world.ring.nuts[nut].hue))
+    :crowded | :full | :bare | :all_sought | :last_burrow | :no_pick | :nothing => {}
   }
 }
 
@@ -107,11 +136,14 @@ pub fn Intent.hint(self, ring: Ring) -> Text? {
     :retire(burrow) =>
       "Retire {name_of(burrow)}, and hand {moving} to {name_of(ring.next_door(burrow))}"
     :search(_) => "Search for this nut"
+    :pick_door(burrow) => "Start at {name_of(burrow)}'s door"
+    :pick_color(hue) => "Pick this color, {hue}°"
+    :pick_nut(nut) => "Pick this nut's color, {ring.nuts[nut].hue}°"
     :crowded => "There's no room to dig"
     :bare => "There's no nut in any hoard to search for"
     :all_sought => "Every hoarded nut is already being sought"
     :last_burrow => "The last keeper has to stay"
     :full => "The ring can't hold any more nuts"
-    :scatter(_) | :nothing => none
+    :scatter(_) | :no_pick | :nothing => none
   }
 }

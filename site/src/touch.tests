@@ -93,3 +93,39 @@ test "when every hoarded nut is being sought, the refusal doesn't say that the h
   expect Deed.search.somewhere(edit world).hint(world.ring)
     == "There's no nut in any hoard to search for"
 }
+
+test "a lesson takes a door and then an exact color, and then touches do what they always did" {
+  var world = settled([0, 90, 115], [80])
+  nut = world.nuts.bodies[0].at
+  places = [door(90), door(10), door(100), nut, vec2(9, 9)]
+  usual = places.map(at => intent_at(world, at))
+  world.toggle_lesson()
+  expect places.map(at => intent_at(world, at))
+    == [:pick_door(90), :no_pick, :no_pick, :no_pick, :no_pick]
+
+  Intent.pick_door(0).carry_out(edit world)
+  expect places.map(at => intent_at(world, at))
+    == [:pick_door(90), :pick_color(10), :pick_color(100), :pick_nut(0), :no_pick]
+  expect places.map(at => intent_at(world, at).hint(world.ring) else "") == [
+    "Start at Lime's door",
+    "Pick this color, 10°",
+    "Pick this color, 100°",
+    "Pick this nut's color, 80°",
+    "",
+  ]
+
+  Intent.pick_nut(0).carry_out(edit world)
+  expect world.lesson?.color() == 80 and places.map(at => intent_at(world, at)) == usual
+}
+
+test "a lesson can pick the last burrow, one that's still rising, and a nut that's being sought" {
+  var world = settled([90], [80, 81])
+  world.toggle_lesson()
+  expect intent_at(world, door(90)) == :pick_door(90)
+  world.dig(200)
+  world.search(0)
+  world.step()
+  expect intent_at(world, door(200)) == :pick_door(200)
+  Intent.pick_door(200).carry_out(edit world)
+  expect intent_at(world, world.nuts.bodies[0].at) == :pick_nut(0)
+}

@@ -172,6 +172,8 @@ pub fn World.toggle_lesson(edit self) {
   @lesson = if @lesson is none { Lesson() } else { none }
 }
 
+pub fn World.is_choosing(self) -> Bool { @lesson is some(open) and open.is_choosing() }
+
 // Returns false if there's no lesson, or it isn't the time for that.
 pub fn World.teach(edit self, request: Request) -> Bool {
   if edit @lesson is some(open) { open.grant(request, @ring) } else { false }

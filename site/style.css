@@ -27,6 +27,7 @@ header p { display: none; margin: 0.6rem 0 0; font-size: 0.85rem; color: #b4c8c0
 
 @media not (min-aspect-ratio: 3/2) {
   main > header:first-of-type { background: none; box-shadow: none; }
+  main:has(.teaching) > header { visibility: hidden; }
 }
 
 @media (min-aspect-ratio: 3/2) and (min-height: 521px) {

@@ -70,8 +70,8 @@ view Page() {
       <h1>"The Ring of Nut Keepers"</h1>
       <p>"Every nut belongs to the first burrow at or after its color."</p>
     </header>
-    <Almanac/>
     <Controls/>
+    <Almanac/>
     <Hint/>
     <Cursor/>
     if guide.is_open { <Guide/> }

@@ -7,6 +7,7 @@ button, label { pointer-events: auto; }
 .deed:hover { background: #ffffff1c; }
 .deed > :global(svg) { flex: none; width: 1.2rem; height: 1.2rem; color: #e9b45c; }
 .deed small { display: block; font-weight: 400; color: #b4c8c0; }
+.choosing small { visibility: hidden; }
 label { font-size: 0.85rem; font-weight: 400; }
 .row { --gap: 0.2rem; }
 

@@ -7,7 +7,7 @@ import ./deeds { Deed }
 import ./guide
 import ./session { Pace }
 
-pub type Order = deed(Deed) | point(Vec2) | pause | help
+pub type Order = deed(Deed) | point(Vec2) | lesson | hop | pause | help
 
 // Whether its key goes on acting while it's held. Any other acts once for each press.
 pub fn Order.repeats(self) -> Bool { self is :deed(:scatter) | :point(_) }
@@ -21,6 +21,8 @@ pub const commands: List<Command<Order>> = [
   Command { id: :point(vec2(1, 0)), label: "Point right", keys: "right" },
   Command { id: :point(vec2(0, -1)), label: "Point up", keys: "up" },
   Command { id: :point(vec2(0, 1)), label: "Point down", keys: "down" },
+  Command { id: :lesson, label: "Open or close the lesson", keys: "l" },
+  Command { id: :hop, label: "Hop, in a lesson", keys: "h" },
   Command { id: :pause, label: "Pause or play", keys: "p" },
   Command { id: :help, label: "How it works", keys: "?" },
 ]
@@ -33,6 +35,8 @@ pub fn obey(order: Order) {
       session.move_cursor(direction)
       Window.focus("clearing")
     }
+    :lesson => session.toggle_lesson()
+    :hop => session.teach(:hop)
     :pause => session.set_pace(if session.pace == :paused { :normal } else { :paused })
     :help => guide.open()
   }
@@ -40,7 +44,7 @@ pub fn obey(order: Order) {
 
 pub view Controls() {
   <nav aria-label="Controls">
-    <div class="deeds">
+    <div class="deeds" class.choosing={session.world.is_choosing()}>
       <DeedButton deed={:dig} label="Dig" tip="or touch the wheel">
         <Icon name={icons.shovel}/>
       </DeedButton>

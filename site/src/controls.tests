@@ -4,7 +4,7 @@ import ./layout
 
 with test_tabs
 
-fn open_undrawn(has_touch_screen: Bool = false) -> BrowserTab {
+pub fn open_undrawn(has_touch_screen: Bool = false) -> BrowserTab {
   tab = open_blank_tab()
   if has_touch_screen { tab.add_touch_screen() }
   tab.add_gpu()
@@ -16,7 +16,7 @@ fn open_undrawn(has_touch_screen: Bool = false) -> BrowserTab {
 }
 
 // The numbers of burrows, nuts kept and nuts planted.
-fn figures(tab: BrowserTab) -> Text { tab.texts(css("dd"))[..3].join(" ") }
+pub fn figures(tab: BrowserTab) -> Text { tab.texts(css("dd"))[..3].join(" ") }
 
 test "each button does its deed somewhere, and so does its key" {
   set_time_limit(3m)
@@ -37,7 +37,7 @@ test "each button does its deed somewhere, and so does its key" {
   expect figures(tab) == "10 160 2"
 }
 
-fn hold(tab: BrowserTab, key: Str, repeats: Int) {
+pub fn hold(tab: BrowserTab, key: Str, repeats: Int) {
   tab.key_down(key)
   for _ in 0..repeats { tab.key_repeat(key) }
   tab.key_up(key)
@@ -206,11 +206,11 @@ test "the controls fit on a phone" {
 }
 
 // The farthest hollow is 138.5 from the middle, and a nut's radius is under 2.5.
-fn expect_controls_clear_of_hoards(tab: BrowserTab, width: Int, height: Int) {
+pub fn expect_controls_clear_of_hoards(tab: BrowserTab, width: Int, height: Int) {
   tab.resize(width, height)
   window = vec2(F32(width), F32(height))
   reach = 141 * window.y / layout.camera(window).size.y
-  for box in tab.bounding_boxes(css("nav button, nav label")) {
+  for box in tab.bounding_boxes(css("button, nav label, .lesson")) {
     (from, to) =
       (vec2(F32(box.x), F32(box.y)), vec2(F32(box.x + box.width), F32(box.y + box.height)))
     nearest = (window / 2).max(from).min(to)
@@ -226,7 +226,10 @@ test "no button covers a hoard on a short phone" {
 
 test "no button covers a hoard or leaves the window, whatever its shape" {
   set_time_limit(5m)
-  tab = open_undrawn()
+  expect_clear_in_every_window(open_undrawn())
+}
+
+pub fn expect_clear_in_every_window(tab: BrowserTab) {
   for width in [320, 360, 412, 560, 570, 667, 780, 900, 1024, 1400] {
     for height in [340, 500, 521, 600, 660, 780, 1060] {
       expect_controls_clear_of_hoards(tab, width, height)

@@ -25,6 +25,9 @@ pub fn camera(window: Vec2) -> Camera2d {
   Camera2d { top_left: half / -pixels_per_unit, size: window / pixels_per_unit }
 }
 
+// How many pixels there are between the top of the window and the hoards.
+pub fn headroom(window: Vec2) -> F32 { window.y * (0.5 - reach_of_hoards / camera(window).size.y) }
+
 // The point that's this many degrees clockwise from the top, and this far from the middle.
 pub fn place(degrees: F32, radius: F32) -> Vec2 { direction((degrees / 360 - 0.25) * tau) * radius }
 

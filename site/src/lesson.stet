@@ -46,6 +46,8 @@ pub fn Lesson.door(self) -> Hue? {
   if run.runner.leg is :wait(door) and not run.is_over { door } else { none }
 }
 
+pub fn Lesson.can_hop(self) -> Bool { @door() is not none and not @is_choosing() }
+
 pub fn Lesson.offers(self, ring: Ring) -> List<Offer> {
   ways.offers_at(ring, @door() else return [], @color())
 }

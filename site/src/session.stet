@@ -4,6 +4,7 @@ import widgets/toasts
 import ./chimes
 import ./deeds { Deed }
 import ./layout
+import ./lesson { Request }
 import ./touch { Intent }
 import ./wheel { Hue }
 import ./whims { Whims }
@@ -41,6 +42,7 @@ pub var world = first_world()
 pub var pace = Pace.normal
 pub var pointer: Pointer? = none
 pub var has_whims = true
+pub var window = window_size()
 var is_pressed = false
 var last_click: Click? = none
 var whims = Whims()
@@ -70,8 +72,14 @@ pub fn allow_whims(is_allowed: Bool) { @has_whims = is_allowed }
 
 pub fn perform(deed: Deed) { act(deed.somewhere(edit @world)) }
 
-// Nothing would be seen to happen in a paused world, so acting sets it going.
+pub fn toggle_lesson() { @world.toggle_lesson() }
+
+pub fn teach(request: Request) {
+  if @world.teach(request) and request != :choose { set_going() }
+}
+
 fn act(wanted: Intent) {
+  if wanted == :no_pick { return }
   if wanted.is_refused() and wanted.hint(@world.ring) is some(reason) {
     toasts.show("{reason}.", duration: 3s)
     return
@@ -79,6 +87,11 @@ fn act(wanted: Intent) {
 
   wanted.carry_out(edit @world)
   @whims.stand_back()
+  set_going()
+}
+
+// Nothing would be seen to happen in a paused world, so acting sets it going.
+fn set_going() {
   if @pace == :paused { @pace = :normal }
 }
 
@@ -86,7 +99,7 @@ fn act(wanted: Intent) {
 pub fn click(time: F64) {
   now = Click { at: @pointer?.at else return, time }
   if @last_click is some(first) and now.doubles(first) { return }
-  @last_click = if @intent is :scatter(_) { none } else { now }
+  @last_click = if @intent is :scatter(_) | :no_pick { none } else { now }
   act(@intent)
 }
 
@@ -113,8 +126,7 @@ pub fn leave() { (@pointer, @is_pressed) = (none, false) }
 
 // The cursor starts from the mouse, or else from the middle, and stays in the window.
 pub fn move_cursor(direction: Vec2) {
-  (width, height) = Window.size()
-  camera = layout.camera(vec2(F32(max(width, 1)), F32(max(height, 1))))
+  camera = layout.camera(window_size())
   from = @pointer?.at else Vec2.zero()
   at = (from + direction * cursor_step).max(camera.top_left).min(camera.top_left + camera.size)
   @pointer = Pointer { uv: (at - camera.top_left) / camera.size, at, is_cursor: true }
@@ -124,10 +136,16 @@ pub fn put_cursor_away() {
   if @pointer?.is_cursor == true { leave() }
 }
 
+fn window_size() -> Vec2 {
+  (width, height) = Window.size()
+  vec2(F32(max(width, 1)), F32(max(height, 1)))
+}
+
 // A window of another size has something else under the cursor.
 task watch_window {
   loop {
     await Window.wait_for(["resize"])
+    @window = window_size()
     put_cursor_away()
   }
 }

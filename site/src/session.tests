@@ -40,7 +40,7 @@ test "a double click digs, retires or searches just once, at any pace and howeve
 }
 
 // The cursor starts in the middle, and each press moves it by 3.
-fn steer_to(tab: BrowserTab, right: Int, down: Int) {
+pub fn steer_to(tab: BrowserTab, right: Int, down: Int) {
   for _ in 0..right.abs() {
     tab.press(if right > 0 { "right" } else { "left" })
   }

@@ -10,6 +10,7 @@ import ./art/scene { Scenery }
 import ./controls { Controls }
 import ./guide { Guide }
 import ./session
+import ./signs { Signs }
 
 var screen: HTMLCanvasElement? = none
 var has_gpu: Bool? = none
@@ -72,6 +73,7 @@ view Page() {
     </header>
     <Controls/>
     <Almanac/>
+    if session.world.lesson is some(lesson) { <Signs lesson={lesson}/> }
     <Hint/>
     <Cursor/>
     if guide.is_open { <Guide/> }

@@ -238,3 +238,30 @@ test "a browser without a GPU is told so" {
   wait(100ms)
   expect tab.is_visible("This page needs a browser that has WebGPU.")
 }
+
+test "a lesson shows its runner, its color and its ways, and keeps its chords lit until it closes" {
+  set_time_limit(5m)
+  tab = open_clearing()
+  (on_half, on_quarter) = (door(12).mix(door(196), 0.4), door(12).mix(door(118), 0.8))
+  (on_runner, on_mark) = (door(12) + vec2(6, -1), place(250, 100))
+  expect not look(tab, on_runner).is_fur() and look(tab, on_mark).r < 150
+
+  tab.click("Lesson")
+  click_at(tab, door(12))
+  click_at(tab, door(250))
+  watch(tab, 1s)
+  expect look(tab, on_runner).is_fur() and look(tab, on_mark).r > 220
+  expect look(tab, on_half).r > 220 and look(tab, on_half).b < 170
+  expect look_across(tab, on_quarter).any(seen => min(seen.r, min(seen.g, seen.b)) > 170)
+
+  // A search's chord would have faded by now.
+  tab.press("h")
+  watch(tab, 15s)
+  expect look(tab, on_half).b > 220 and look(tab, on_quarter).b < 150
+  expect look(tab, door(196) + vec2(0, -1)).is_fur()
+
+  tab.press("l")
+  watch(tab, 200ms)
+  expect look(tab, on_half).b < 150 and look(tab, on_mark).r < 150
+  expect not look(tab, door(196) + vec2(0, -1)).is_fur()
+}

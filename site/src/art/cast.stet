@@ -13,7 +13,9 @@ pub fn agoutis(world: World) -> List<Agouti> {
     if mound.is_open { keeper(mound, F32(world.time)) } else { retiree(mound) }
   })
 
-  keepers.filter(agouti => agouti.opacity > 0) + world.runners.map(running)
+  var cast = keepers.filter(agouti => agouti.opacity > 0) + world.runners.map(running)
+  if world.lesson?.run is some(run) { cast.push(running(run.runner)) }
+  cast
 }
 
 // A keeper sits on its mound and faces the clearing. It nibbles now and then, and hops when a

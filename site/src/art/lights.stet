@@ -50,7 +50,8 @@ pub fn shortcut(thread: Thread) -> Beam {
 }
 
 pub fn runs(world: World) -> List<Beam> {
-  (world.chords + world.runners.filter_map(chords.behind)).map(run)
+  taught = world.lesson?.run?.chords else []
+  (world.chords + taught + world.runners.filter_map(chords.behind)).map(run)
 }
 
 fn run(chord: Chord) -> Beam {

@@ -21,6 +21,7 @@ import ./nut
 import ./paint { Instant }
 import ./preview
 import ./ripples
+import ./lesson_lights
 import ./wreath
 
 // The things that never change, which stay on the GPU.
@@ -52,6 +53,7 @@ pub fn Scenery.draw(self, canvas: HTMLCanvasElement, world: World, intent: Inten
     @draw_ring(edit pass, world, intent, now)
     draw_inhabitants(edit pass, world, intent, now)
     ripples.draw(edit pass, world)
+    beams.draw(edit pass, lesson_lights.mark(world, intent), now)
     lamps.draw_sparks(edit pass, forest.fireflies(now.time))
   })
 
@@ -64,6 +66,7 @@ fn Scenery.draw_ring(self, edit pass: RenderPass, world: World, intent: Intent, 
   wreath.draw(edit pass, @wreath, now)
   beams.draw(edit pass, preview.threads(world, intent).map(lights.shortcut), now)
   beams.draw(edit pass, lights.runs(world), now)
+  beams.draw(edit pass, lesson_lights.ways(world), now)
   burrow.draw(edit pass, mounds, now)
 }
 

@@ -155,6 +155,8 @@ test "the guide gives the rules and the keys, and closes again" {
   tab.click("How it works")
   expect tab.has_text(css("dialog"), "the first burrow at or after its color")
   expect tab.has_text(css("dialog"), "Scatter nuts")
+  expect tab.has_text(css("dialog"), "Press Lesson to follow one search door by door")
+  expect tab.has_text(css("dialog"), "Hop, in a lesson")
   tab.click("Back to the clearing")
   expect tab.count(css("dialog")) == 0
   tab.press("?")

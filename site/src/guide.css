@@ -1,4 +1,5 @@
 h2 { font: 1.6rem var(--font-heading); color: #f6e7c8; outline: none; }
+h3 { font: 1.2rem var(--font-heading); color: #f6e7c8; }
 
 ul { display: grid; gap: 0.3rem; padding: 0; list-style: none; }
 li { display: flex; gap: 0.8rem; align-items: center; margin: 0; }

@@ -27,6 +27,18 @@ pub view Guide() {
         <li class="outdated">"An outdated shortcut, which a scout in a white scarf will repair"</li>
         <li class="broken">"A shortcut to a ruin, where a runner has to turn back"</li>
       </ul>
+      <h3>"The lesson"</h3>
+      <p>
+        "Press Lesson to follow one search door by door. Touch a burrow to start from, and then the "
+        "wheel or a hoarded nut to pick a color. The card lists that keeper's four ways, and each is "
+        "named in the clearing at its far end. The runner takes the gold one: the longest that doesn't "
+        "overshoot, or else next door, who then keeps the color."
+      </p>
+      <p>
+        "Hop sends the runner on, Again reruns the color, and Choose starts afresh. No lesson uses up "
+        "a nut. Life and the scouts wait while it's open, so you can retire a burrow, try a shortcut "
+        "to its ruin, and then press Repair and compare."
+      </p>
       <p>"The arrow keys point at a place, Enter touches it, and Escape stops pointing."</p>
       <Sheet commands={controls.commands}/>
       <button class="primary" on.click={@is_open = false}>"Back to the clearing"</button>

@@ -37,6 +37,8 @@ fn send_porter(edit world: World) {
 // A scout looks for the keeper that a shortcut ought to lead to. Scouts set out one at a time, and
 // more often when there's more to repair. A lesson keeps them at home until it asks for repairs.
 fn send_scout(edit world: World, seconds: F32) {
+  claim if (old world.lesson)?.is_repairing == false { identical(world, old world) }
+
   if world.lesson is some(open) and not open.is_repairing { return }
   unchecked = world.threads.needing_repair().filter(thread => {
     not world.runners.any(runner => runner.errand == :scout(thread.burrow, thread.reach))

@@ -2,7 +2,7 @@
 // only read the ring.
 import ./chords { Chord }
 import ./names { name_of }
-import ./ring { Ring }
+import ./ring { Ring, is_first_from }
 import ./route
 import ./runner { Leg, Runner }
 import ./shortcuts { Reach }
@@ -54,6 +54,23 @@ pub fn Lesson.offers(self, ring: Ring) -> List<Offer> {
 
 // Returns false, and does nothing, if it isn't the time for that.
 pub fn Lesson.grant(edit self, request: Request, ring: Ring) -> Bool {
+  claim if not result { identical(self, old self) }
+
+  // Hop takes each way that the card calls taken, and goes only where any runner would.
+  claim if request == :hop and (old self).door() is some(door) and ring.burrows.has(door) {
+    every offer in (old self).offers(ring) {
+      offer.verdict != :taken or (result and @run?.runner.leg == :hop(door, offer.end))
+    }
+  }
+
+  claim if request == :hop and result {
+    (old self).door() is some(door)
+      and (old self).color() is some(color)
+      and @run?.runner.leg is :hop(from, to)
+      and from == door
+      and route.next_stop(ring, door, color) == to
+  }
+
   match (request, @run?.start, @color()) {
     (:door(door), _, none) => @run = Run(door, none, ring)
     (:color(color), some(start), none) => @run = Run(start, color, ring)
@@ -129,6 +146,13 @@ fn Run.step(edit self, ring: Ring, seconds: F32) -> Leg? {
 
 // The runner waits at an open door, and goes on from a retired one to its heir.
 fn Run.call_at(edit self, door: Hue, ring: Ring) {
+  claim if ring.burrows.has(door) {
+    @runner.leg == :wait(door)
+      and @is_over == (@color is some(color) and is_first_from(color, door, ring.burrows))
+  } else {
+    @runner.leg is :approach(heir) and is_first_from(door, heir, ring.burrows)
+  }
+
   if not ring.burrows.has(door) {
     @set_out(:approach(ring.keeper_of(door)))
     return

@@ -31,6 +31,9 @@ const keeper_half_width: F32 = 5
 type Spot = burrow(Hue) | nut(NutId) | wheel(Hue) | grass
 
 pub fn intent_at(world: World, point: Vec2) -> Intent {
+  // A touch picks while a lesson is choosing, and only then.
+  claim result.is_pick() == world.is_choosing()
+
   if world.is_choosing() { return pick_at(world, point) }
 
   // A mound that's still rising or falling is left alone, so a touch that's late doesn't undo it.
@@ -103,7 +106,16 @@ fn room_near(ring: Ring, hue: Hue) -> Hue? {
   none
 }
 
+spec fn Intent.is_pick(self) -> Bool {
+  self is :pick_door(_) | :pick_color(_) | :pick_nut(_) | :no_pick
+}
+
 pub fn Intent.carry_out(self, edit world: World) {
+  // A pick changes nothing but the lesson.
+  claim if @is_pick() {
+    identical(world, World { ..old world, lesson: world.lesson })
+  }
+
   match self {
     :dig(hue) => world.dig(hue)
     :retire(burrow) => world.retire(burrow)

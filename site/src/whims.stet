@@ -19,6 +19,8 @@ pub fn Whims.stand_back(edit self) {
 }
 
 pub fn Whims.step(edit self, edit world: World, seconds: F32) {
+  claim if (old world.lesson) is not none { identical(world, old world) }
+
   if world.lesson is not none { return }
 
   if is_due(edit @search, seconds) {

@@ -169,6 +169,8 @@ pub fn World.forget(edit self, burrow: Hue, ruin: Hue) {
 }
 
 pub fn World.toggle_lesson(edit self) {
+  claim identical(self, World { ..old self, lesson: @lesson })
+
   @lesson = if @lesson is none { Lesson() } else { none }
 }
 
@@ -176,10 +178,16 @@ pub fn World.is_choosing(self) -> Bool { @lesson is some(open) and open.is_choos
 
 // Returns false if there's no lesson, or it isn't the time for that.
 pub fn World.teach(edit self, request: Request) -> Bool {
+  claim identical(self, World { ..old self, lesson: @lesson })
+
   if edit @lesson is some(open) { open.grant(request, @ring) } else { false }
 }
 
 fn World.step_lesson(edit self) {
+  // A lesson never moves, plants or loses a nut, or sends anyone who could.
+  claim identical(@nuts, old @nuts) and identical(@ring.nuts, old @ring.nuts)
+  claim @ring.planted == old @ring.planted and identical(@runners, old @runners)
+
   finished = if edit @lesson is some(open) { open.step(@ring, step_seconds) } else { none }
   if finished is :retreat(ruin, burrow) { @forget(burrow, ruin) }
   if finished is :hop(_, door) | :approach(door) and @ring.burrows.has(door) { @mounds.stir(door) }

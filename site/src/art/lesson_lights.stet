@@ -13,17 +13,19 @@ pub fn ways(world: World) -> List<Beam> {
   offers = lesson.offers(world.ring)
 
   // Ways that end at the same door share a beam, since their light would add up to white.
-  offers.filter(offer => offers.first_where(other => other.end == offer.end) == offer).map(offer => {
-    is_taken = offer.verdict == :taken
-    Beam {
-      from,
-      to: layout.door(offer.end),
-      color: if is_taken { rgb(2.4, 1.1, 0.06) } else { white * 0.55 },
-      radius: if is_taken { 0.9 } else { 0.45 },
-      fray: if offer.condition == :sound { 0 } else { 0.5 },
-      bead: 1,
-    }
-  })
+  offers
+    .filter(offer => offers.first_where(other => other.end == offer.end) == offer)
+    .map(offer => {
+      is_taken = offer.verdict == :taken
+      Beam {
+        from,
+        to: layout.door(offer.end),
+        color: if is_taken { rgb(2.4, 1.1, 0.06) } else { white * 0.55 },
+        radius: if is_taken { 0.9 } else { 0.45 },
+        fray: if offer.condition == :sound { 0 } else { 0.5 },
+        bead: 1,
+      }
+    })
 }
 
 // A needle crosses the wheel at the lesson's color, or at the one that a touch would pick. It ends

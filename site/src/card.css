@@ -11,14 +11,11 @@ p { margin: 0; }
 .remark, .last { color: #b4c8c0; }
 .result strong { display: block; color: #ffd166; }
 
-.ways { overflow: visible; margin: 0; padding: 0; border: 0; background: none; }
-.ways :global(table) { width: 100%; min-width: 0; margin: 0; table-layout: auto; font-size: inherit; line-height: inherit; }
-.ways :global(thead) { position: absolute; clip-path: inset(50%); }
-.ways :global(:is(table, tr, td)) { height: auto; background: none; }
-.ways :global(td) { padding: 0.3em 0.15rem; white-space: normal; }
-.ways :global(tr:has(.taken)) { background: #ffd16622; }
-.ways span { display: inline-block; }
-.taken { color: #ffd166; }
+table { width: 100%; margin: 0; font-size: inherit; line-height: inherit; }
+thead { position: absolute; clip-path: inset(50%); }
+td { height: auto; padding: 0.3em 0.15rem; }
+td span { display: inline-block; }
+.taken { color: #ffd166; background: #ffd16622; }
 em { font-size: 0.85em; color: #cdd; }
 .ruin { color: #f98; }
 
@@ -33,7 +30,7 @@ em { font-size: 0.85em; color: #cdd; }
   .requests { order: 1; grid-template-columns: 4.2rem; gap: 0.2rem; }
   .requests button { height: auto; min-height: 0; }
   .words { gap: 0.15rem; }
-  .ways :global(td) { padding-block: 0.1em; }
+  td { padding-block: 0.1em; }
 
   @container (max-height: 7.5rem) { .requests { grid-template-columns: 3.6rem 3.6rem; } }
   @container (max-width: 24rem) and (max-height: 7.5rem) { .words { font-size: 0.68rem; } }

@@ -1,6 +1,4 @@
 // A lesson's card: the ways from the runner's door, or the run's result, and what to do next.
-import fields
-import extra/data_table
 import ./lesson { Lesson, Request }
 import ./names { name_of }
 import ./session
@@ -38,34 +36,32 @@ view RequestButton(request: Request, label: Str, is_ready: Bool = true, ...butto
   </button>
 }
 
-data Line { way: Text, end: Text, fault: Text?, verdict: Text }
-
-Line is fields.Fields
-
+// This isn't an extra/data_table, which would opt out of the page's protection against injected
+// markup.
 view Ways(offers: List<Offer>) {
-  live lines = offers.map(offer => Line {
-    way: offer.way.label,
-    end: "{name_of(offer.end)} {offer.length}°",
-    fault: offer.fault().map(word => Text(word)),
-    verdict: offer.verdict?.name else "",
-  })
-
-  live columns = [
-    data_table.column("way", "Way", sortable: false),
-    data_table.column("end", "Leads to", sortable: false),
-    data_table.column("verdict", "Verdict", sortable: false),
-  ]
-
-  live table = data_table.table(@lines, line => line.way, @columns)
-
-  <data_table.Table table={@table} label="Ways" cards={false} class="ways">
-    view cell(line, field) {
-      <span class.taken={line.verdict == "taken"}>{@table.cell_text(line, field)}</span>
-      if field == "end" and line.fault is some(fault) {
-        " " <em class.ruin={fault == "ruin"}>{fault}</em>
-      }
-    }
-  </data_table.Table>
+  <div class="ways" role="region" aria-label="Ways" tabindex="0">
+    <table aria-label="Ways">
+      <thead>
+        <tr>
+          <th scope="col">"Way"</th><th scope="col">"Leads to"</th><th scope="col">"Verdict"</th>
+        </tr>
+      </thead>
+      <tbody>
+        for offer in offers key offer.way {
+          <tr class.taken={offer.verdict == :taken}>
+            <td><span>{offer.way.label}</span></td>
+            <td>
+              <span>"{name_of(offer.end)} {offer.length}°"</span>
+              if offer.fault() is some(fault) {
+                " " <em class.ruin={offer.condition == :broken}>{fault}</em>
+              }
+            </td>
+            <td><span>{offer.verdict?.name else ""}</span></td>
+          </tr>
+        }
+      </tbody>
+    </table>
+  </div>
 }
 
 fn headline(lesson: Lesson) -> Text {

@@ -12,11 +12,15 @@ pub type NutId = Size
 // A burrow is known by its hue, so `keeper` is the hue of the burrow that the nut belongs to.
 pub data Nut { hue: Hue, keeper: Hue }
 
+// A keeper who has retired, with the shortcuts that it knew when it left.
+pub data Retiree { burrow: Hue, known: Shortcuts }
+
 pub type Ring {
   pub readonly burrows: Map<Hue, Shortcuts>,
   pub readonly nuts: Map<NutId, Nut> = Map(),
   pub readonly scattered: Size = 0,
   pub readonly planted: Size = 0,
+  pub readonly retiree: Retiree? = none,
 }
   // Every nut belongs to the first burrow at or after its color.
   claim every _, nut in @nuts { is_first_from(nut.hue, nut.keeper, @burrows) }
@@ -32,14 +36,17 @@ pub type Ring {
   claim every method except [plant] {
     @planted == old @planted and every id, nut in old @nuts { @nuts.get(id)?.hue == nut.hue }
   }
-  // Only digging and retiring open or close a burrow, and so only they can move a nut.
-  claim every method except [dig, retire] {
+  // Only digging, retiring and bringing back open or close a burrow, and so only they can move a
+  // nut.
+  claim every method except [dig, retire, bring_back] {
     every hue: Hue { @burrows.has(hue) == (old @burrows).has(hue) }
   }
   // A keeper's shortcuts change only when one is repaired, or it hears of a dead end.
   claim every method except [repair, forget] {
     every burrow, known in old @burrows { not @burrows.has(burrow) or @burrows[burrow] == known }
   }
+  // Whoever retired last is remembered until it's brought back, or someone else retires.
+  claim every method except [retire, bring_back] { @retiree == old @retiree }
 
 // Whether `burrow` is the first that's met, going clockwise from `hue`.
 pub spec fn is_first_from(hue: Hue, burrow: Hue, burrows: Map<Hue, Shortcuts>) -> Bool {
@@ -147,6 +154,9 @@ pub fn Ring.retire(edit self, burrow: Hue) -> Bool {
   }
 
   claim @nuts.size == old @nuts.size
+  claim if result {
+    @retiree == Retiree { burrow, known: (old @burrows)[burrow] }
+  }
 
   if not @burrows.has(burrow) or @burrows.size == 1 { return false }
   heir = @next_door(burrow)
@@ -154,8 +164,55 @@ pub fn Ring.retire(edit self, burrow: Hue) -> Bool {
     if nut.keeper == burrow { nut.keeper = heir }
   }
 
+  @retiree = Retiree { burrow, known: @burrows[burrow] }
   _ = @burrows.swap_remove(burrow)
   true
+}
+
+// Opens the burrow that retired last. Returns false if there's none, or someone has dug too near.
+pub fn Ring.bring_back(edit self) -> Bool {
+  claim never panics
+  claim result
+    == ((old @retiree) is some(left)
+      and every burrow, _ in old @burrows { apart(burrow, left.burrow) >= 15 })
+  claim if result { @retiree is none } else { identical(self, old self) }
+
+  // Just that burrow opens, and its keeper knows what it knew.
+  claim if result and (old @retiree) is some(left) {
+    @burrows.get(left.burrow) == left.known and every h: Hue {
+      @burrows.has(h) == (h == left.burrow or (old @burrows).has(h))
+    }
+  }
+
+  // The nuts in its arc go to it, and no other nut moves.
+  claim if result and (old @retiree) is some(left) {
+    every id, nut in old @nuts {
+      @nuts.get(id)
+        == if @arc_of(left.burrow).has(nut.hue) { Nut { ..nut, keeper: left.burrow } } else { nut }
+    }
+  }
+
+  claim @nuts.size == old @nuts.size
+
+  Retiree { burrow, known } = @retiree else return false
+  if not @dig(burrow) { return false }
+  @burrows[burrow] = known
+  @retiree = none
+  true
+}
+
+// Retiring a keeper and bringing it straight back leaves every nut with the keeper that it had, and
+// every shortcut as it was. Only the prover has a use for this function.
+pub fn retired_and_brought_back(before: Ring, burrow: Hue) -> Ring {
+  require before.burrows.has(burrow) and before.burrows.size > 1
+  claim every id, nut in before.nuts { result.nuts.get(id) == nut }
+  claim result.nuts.size == before.nuts.size
+  claim every hue: Hue { result.burrows.get(hue) == before.burrows.get(hue) }
+
+  var ring = before
+  _ = ring.retire(burrow)
+  _ = ring.bring_back()
+  ring
 }
 
 // A nut belongs to its keeper from the moment that it falls, wherever it lands.

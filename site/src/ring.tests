@@ -64,7 +64,34 @@ test "hearing of a dead end sends that keeper's shortcuts to it next door, and n
   expect ring.burrows[100] == Shortcuts { half: 40, quarter: 250, eighth: 250 }
 }
 
-type Change = dig(Hue) | retire(near: Hue) | scatter(Hue) | plant(u8)
+test "only the keeper who retired last comes back, once, and with the shortcuts that it left with" {
+  var ring = ring_of([40, 100, 200, 300], [10, 90, 150, 250])
+  expect not ring.bring_back()
+  ring.repair(100, :half)
+  expect ring.retire(300) and ring.retire(100) and not ring.retire(7)
+  expect ring.bring_back() and not ring.bring_back()
+  expect ring.burrows.keys().sorted() == [40, 100, 200] and keepers(ring) == [40, 100, 200, 40]
+  expect ring.burrows[100] == Shortcuts { half: 300, quarter: 40, eighth: 40 }
+}
+
+test "a keeper who comes back takes its arc as it is now, whatever has fallen or been dug there" {
+  var ring = ring_of([40, 200, 300], [50, 120, 190, 195, 210])
+  expect ring.retire(200) and ring.dig(100) and ring.dig(215)
+  ring.plant(2)
+  _ = ring.scatter(130)
+  expect ring.bring_back()
+  expect [0, 1, 3, 4, 5].map(id => ring.nuts[id].keeper) == [100, 200, 200, 215, 200]
+}
+
+test "a keeper can't come back within 15 degrees of a newcomer, even one at its own ruin" {
+  var ring = ring_of([100, 355], [350])
+  site = each(341, 354, 355, 9)
+  expect ring.retire(355) and ring.dig(site)
+  before = copy ring
+  expect not ring.bring_back() and ring == before and ring.burrows[site] == Shortcuts.all_to(100)
+}
+
+type Change = dig(Hue) | retire(near: Hue) | bring_back | scatter(Hue) | plant(u8)
 
 test "after any changes, walking clockwise from a nut's color leads to its keeper" (
   changes: List<Change>,
@@ -74,6 +101,7 @@ test "after any changes, walking clockwise from a nut's color leads to its keepe
     match change {
       :dig(hue) => _ = ring.dig(hue)
       :retire(near) => _ = ring.retire(ring.keeper_of(near))
+      :bring_back => _ = ring.bring_back()
       :scatter(hue) => _ = ring.scatter(hue)
       :plant(id) => ring.plant(id % 8)
     }

@@ -1,17 +1,21 @@
-// The four things that can be done to the ring, for when nobody has pointed at where.
+// The five things that can be done to the ring, for when nobody has pointed at where.
 import ./layout
 import ./touch { Intent }
 import ./wheel { Hue, apart }
 import ./world { World, most_nuts }
 
-pub type Deed = dig | retire | scatter | search
+pub type Deed = dig | retire | bring_back | scatter | search
 
-// Chooses a place at random, from those where the deed can be done.
+// Chooses a place at random, from those where the deed can be done. Bringing back has only one.
 pub fn Deed.somewhere(self, edit world: World) -> Intent {
   match self {
     :dig => :dig(site_to_dig(edit world) else return :crowded)
     :retire if world.ring.burrows.size == 1 => :last_burrow
     :retire => :retire(world.luck.choice(world.ring.burrows.keys()) else return :nothing)
+    :bring_back => {
+      burrow = world.ring.retiree?.burrow else return :nobody_retired
+      if world.ring.has_room_at(burrow) { :bring_back } else { :crowded_out(burrow) }
+    }
     :scatter if world.ring.nuts.size == most_nuts => :full
     :scatter => :scatter(layout.place(world.chance() * 360, 165))
     :search if not world.nuts.bodies.any((_, body) => body.stage is :hoarded) => :bare

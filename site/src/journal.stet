@@ -3,8 +3,13 @@ import ./names { name_of }
 import ./shortcuts { Reach }
 import ./wheel { Hue }
 
+pub table Arrival | words: Str {
+  newcomer        | "dug a burrow"
+  returner        | "came back"
+}
+
 pub type News =
-  | dug(burrow: Hue, neighbor: Hue, moved: Int, stayed: Int)
+  | opened(burrow: Hue, arrival: Arrival, neighbor: Hue, moved: Int, stayed: Int)
   | retired(burrow: Hue, heir: Hue, moved: Int)
   | found(hue: Hue, way: List<Hue>)
   | dead_end(burrow: Hue, ruin: Hue)
@@ -31,14 +36,14 @@ fn News.is_minor(self) -> Bool { self is :repaired(_, _, _) | :dead_end(_, _) }
 
 pub fn News.hue(self) -> Hue {
   match self {
-    :dug(hue, _, _, _) | :retired(hue, _, _) | :repaired(hue, _, _) | :dead_end(hue, _) => hue
-    :found(hue, _) => hue
+    :opened(hue, _, _, _, _) | :retired(hue, _, _) | :repaired(hue, _, _) => hue
+    :dead_end(hue, _) | :found(hue, _) => hue
   }
 }
 
 pub fn News.headline(self) -> Text {
   match self {
-    :dug(burrow, _, _, _) => "{name_of(burrow)} dug a burrow"
+    :opened(burrow, arrival, _, _, _) => "{name_of(burrow)} {arrival.words}"
     :retired(burrow, _, _) => "{name_of(burrow)} retired"
     :found(_, way) => "Found a nut in {(way.size - 1).with_noun("hop", "hops")}"
     :dead_end(burrow, _) => "{name_of(burrow)} heard of a dead end"
@@ -48,7 +53,7 @@ pub fn News.headline(self) -> Text {
 
 pub fn News.detail(self) -> Text {
   match self {
-    :dug(_, neighbor, moved, stayed) =>
+    :opened(_, _, neighbor, moved, stayed) =>
       "{moved.with_noun("nut", "nuts")} came from {name_of(neighbor)}, and {stayed} stayed put."
     :retired(_, heir, moved) => "{moved.with_noun("nut", "nuts")} went to {name_of(heir)}."
     :found(_, way) => way.map(name_of).join(" → ")

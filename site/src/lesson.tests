@@ -226,3 +226,27 @@ test "runners that are out finish during a lesson, and the viewer's deeds play o
   expect to_repair(world) == 4 and world.ring.planted == 1 and world.runners.is_empty()
   expect world.nuts.bodies.count((_, body) => body.stage is :hoarded) == 155
 }
+
+test "a keeper comes back with a shortcut to someone who had retired before it" {
+  var world = session.first_world()
+  world.toggle_lesson()
+  world.retire(196)
+  world.retire(12)
+  run_for(edit world, 60)
+  world.bring_back()
+  expect world.teach(:door(12))
+  expect card(world)
+    == ["next door Amber 36°", "eighth Saffron 58°", "quarter Fern 106°", "half Sky 184° ruin"]
+  world.step()
+  expect to_repair(world) == 5
+}
+
+test "a runner who's hopping to a ruin finds the keeper who came back, and meets no dead end" {
+  var world = opening_lesson(12, 250)
+  world.retire(196)
+  expect world.teach(:hop)
+  run_for(edit world, 1)
+  world.bring_back()
+  run_for(edit world, 5)
+  expect finish(edit world) == "3 hops and no dead ends, Poppy → Sky → Azure → Indigo"
+}

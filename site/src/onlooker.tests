@@ -23,6 +23,7 @@ pub type Sight =
   | handover
   | handover_while_migrating
   | planting
+  | coming_back
 
 // `keepers` has the keeper of each hue, which would be slow to walk to for every nut on every
 // frame. `trip` is what it has seen of a lesson's run, and `has_ended` whether that's over.
@@ -46,6 +47,12 @@ pub fn Onlooker.act(edit self, intent: Intent) {
   match intent {
     :dig(hue) => @plain.dig(hue)
     :retire(burrow) => @plain.retire(burrow)
+    :bring_back => {
+      expect @plain.can_bring_back()
+      @plain.bring_back()
+      @sights.add(:coming_back)
+    }
+    :nobody_retired | :crowded_out(_) => expect not @plain.can_bring_back()
     else => {}
   }
 

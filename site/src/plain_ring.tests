@@ -7,8 +7,9 @@ import ./ring { Ring }
 import ./shortcuts { Reach }
 import ./wheel { Hue }
 
-// Each burrow has the ends of its shortcuts: the half, the quarter and the eighth.
-pub type PlainRing { burrows: Map<Hue, List<Hue>> }
+// Each burrow has the ends of its shortcuts: the half, the quarter and the eighth. So does the
+// one that retired last.
+pub type PlainRing { burrows: Map<Hue, List<Hue>>, last_retired: (Hue, List<Hue>)? = none }
 
 // A ring whose shortcuts are all up to date.
 pub fn PlainRing.new(burrows: [Hue]) -> PlainRing {
@@ -74,16 +75,31 @@ pub fn PlainRing.longest_way(self, here: Hue, target: Hue) -> Hue {
   way
 }
 
-pub fn PlainRing.dig(edit self, hue: Hue) {
+fn PlainRing.is_crowded(self, hue: Hue) -> Bool {
   for step in -14..=14 {
-    if @is_open((hue + 360 + step) % 360) { return }
+    if @is_open((hue + 360 + step) % 360) { return true }
   }
 
-  @burrows[hue] = List.filled(3, @next_door(hue))
+  false
+}
+
+pub fn PlainRing.dig(edit self, hue: Hue) {
+  if not @is_crowded(hue) { @burrows[hue] = List.filled(3, @next_door(hue)) }
 }
 
 pub fn PlainRing.retire(edit self, burrow: Hue) {
-  if @burrows.size > 1 { _ = @burrows.swap_remove(burrow) }
+  if @burrows.size > 1 and @burrows.swap_remove(burrow) is some(ends) {
+    @last_retired = (burrow, ends)
+  }
+}
+
+pub fn PlainRing.can_bring_back(self) -> Bool {
+  @last_retired is some((burrow, _)) and not @is_crowded(burrow)
+}
+
+pub fn PlainRing.bring_back(edit self) {
+  (burrow, ends) = @last_retired.take() else panic("nobody has retired")
+  @burrows[burrow] = ends
 }
 
 pub fn PlainRing.repair(edit self, burrow: Hue, reach: Reach) {

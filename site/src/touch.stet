@@ -9,6 +9,7 @@ import ./world { World, most_nuts }
 pub type Intent =
   | dig(Hue)
   | retire(Hue)
+  | bring_back
   | search(NutId)
   | scatter(Vec2)
   | pick_door(Hue)
@@ -20,6 +21,8 @@ pub type Intent =
   | bare
   | all_sought
   | last_burrow
+  | nobody_retired
+  | crowded_out(Hue)
   | nothing
 
 const handful = 6
@@ -119,17 +122,19 @@ pub fn Intent.carry_out(self, edit world: World) {
   match self {
     :dig(hue) => world.dig(hue)
     :retire(burrow) => world.retire(burrow)
+    :bring_back => world.bring_back()
     :search(nut) => world.search(nut)
     :scatter(point) => world.scatter(point, handful)
     :pick_door(burrow) => _ = world.teach(:door(burrow))
     :pick_color(hue) => _ = world.teach(:color(hue))
     :pick_nut(nut) => _ = world.teach(:color(world.ring.nuts[nut].hue))
-    :crowded | :full | :bare | :all_sought | :last_burrow | :no_pick | :nothing => {}
+    :crowded | :full | :bare | :all_sought | :last_burrow | :nobody_retired | :crowded_out(_) => {}
+    :no_pick | :nothing => {}
   }
 }
 
 pub fn Intent.is_refused(self) -> Bool {
-  self is :crowded | :full | :bare | :all_sought | :last_burrow
+  self is :crowded | :full | :bare | :all_sought | :last_burrow | :nobody_retired | :crowded_out(_)
 }
 
 // The arc that would change hands.
@@ -155,7 +160,9 @@ pub fn Intent.hint(self, ring: Ring) -> Text? {
     :bare => "There's no nut in any hoard to search for"
     :all_sought => "Every hoarded nut is already being sought"
     :last_burrow => "The last keeper has to stay"
+    :nobody_retired => "There's nobody to bring back"
+    :crowded_out(burrow) => "There's no room to bring {name_of(burrow)} back"
     :full => "The ring can't hold any more nuts"
-    :scatter(_) | :no_pick | :nothing => none
+    :bring_back | :scatter(_) | :no_pick | :nothing => none
   }
 }

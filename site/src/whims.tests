@@ -1,3 +1,4 @@
+import ./wheel { Hue }
 import ./world { step_seconds }
 
 test "left alone for ten minutes, even a bare ring fills up and stays busy" {
@@ -29,4 +30,17 @@ test "nothing happens by itself while a lesson is open" {
   world.toggle_lesson()
   whims.step(edit world, 1)
   expect world.runners.size == 1
+}
+
+test "a keeper who retired by itself can be brought back, however long ago that was" {
+  burrows: List<Hue> = List.filled_by(20, k => k * 18)
+  var world = World(burrows, [5]), whims = Whims()
+  before = copy world.ring.burrows
+  whims.step(edit world, 11)
+  gone =
+    burrows.first_where(burrow => not world.ring.burrows.has(burrow)) else panic("nobody retired")
+  for _ in 0..5 * 60 * 60 { world.step() }
+  expect Deed.bring_back.somewhere(edit world) == :bring_back
+  world.bring_back()
+  expect world.ring.burrows.size == 20 and world.ring.burrows[gone] == before[gone]
 }

@@ -6,7 +6,7 @@ import ./chords { Chord }
 import ./errands
 import ./garden { Garden }
 import ./hoards
-import ./journal { Journal }
+import ./journal { Arrival, Journal }
 import ./layout
 import ./lesson { Lesson, Request }
 import ./mounds { Mounds }
@@ -79,11 +79,42 @@ pub fn World.dig(edit self, hue: Hue) {
     }
   }
 
-  if not @ring.dig(hue) { return }
+  if @ring.dig(hue) { @welcome(hue, :newcomer) }
+}
+
+pub fn World.bring_back(edit self) {
+  // If there's room, the burrow that retired last opens with the shortcuts that it had.
+  spec left = old @ring.retiree
+  spec has_room = left is some(keeper)
+    and every burrow, _ in old @ring.burrows { wheel.apart(burrow, keeper.burrow) >= 15 }
+  claim if not has_room { identical(self, old self) }
+  claim every h: Hue {
+    @ring.burrows.get(h)
+      == if has_room and left?.burrow == h { left?.known } else { (old @ring.burrows).get(h) }
+  }
+
+  // No nut is lost, from the ledger or the screen, and one that's at home in another arc still is.
+  claim identical(@nuts, old @nuts)
+  claim every id, nut in old @ring.nuts { @ring.nuts.get(id)?.hue == nut.hue }
+  claim every id, nut in old @ring.nuts {
+    if left is some(keeper)
+        and @nuts.bodies.get(id) is some(body)
+        and is_home(body, nut)
+        and not @ring.arc_of(keeper.burrow).has(nut.hue) {
+      is_home(body, @ring.nuts.get(id))
+    }
+  }
+
+  burrow = @ring.retiree?.burrow else return
+  if @ring.bring_back() { @welcome(burrow, :returner) }
+}
+
+// Catches up with a burrow that the ledger has just opened.
+fn World.welcome(edit self, hue: Hue, arrival: Arrival) {
   if edit @lesson is some(open) { open.follow(@ring) }
   @bursts.push(Burst { kind: :earth, at: layout.door(hue), hue, radius: 34 })
   moved = @ring.count_in(@ring.arc_of(hue))
-  @journal.add(:dug(hue, @ring.next_door(hue), moved, @ring.nuts.size - moved))
+  @journal.add(:opened(hue, arrival, @ring.next_door(hue), moved, @ring.nuts.size - moved))
 }
 
 pub fn World.retire(edit self, burrow: Hue) {

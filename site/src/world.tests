@@ -3,6 +3,7 @@ import ./layout
 import ./lesson { Request }
 import ./onlooker { Onlooker, Sight }
 import ./plain_ring { PlainRing }
+import ./session
 import ./touch { Intent }
 
 fn run_for(edit world: World, seconds: Int) {
@@ -46,6 +47,69 @@ test "nuts that are already migrating follow a second handover" {
   world.dig(120)
   run_for(edit world, 10)
   expect seen_keepers(world) == [120, 300]
+}
+
+// Returns the news.
+fn bring_back(edit world: World) -> Text {
+  world.bring_back()
+  news = world.journal.entries[0].news
+  "{news.headline()}: {news.detail()}"
+}
+
+test "a keeper who comes back takes its nuts, except one that has been planted" {
+  var world = session.first_world()
+  world.retire(118)
+  run_for(edit world, 20)
+  expect world.nuts.bodies.count((_, body) => body.stage is :hoarded and body.berth?.burrow == 150)
+    == 20 + 13
+  world.search(
+    world.ring.nuts.keys().first_where(id => world.ring.nuts[id].hue == 118)
+      else panic("no nut has that color")
+  )
+  while world.ring.planted == 0 { world.step() }
+  expect bring_back(edit world) == "Fern came back: 19 nuts came from Mint, and 130 stayed put."
+  expect world.ring.nuts.size == 149 and world.ring.planted == 1
+  run_for(edit world, 60)
+  expect is_at_rest(world)
+  expect_every_nut_home(world)
+}
+
+test "nuts that are setting off turn back for a keeper who comes back, and the rest don't stir" {
+  set_time_limit(3m)
+  var world = session.first_world()
+  others = world.nuts.bodies.filter((_, body) => body.berth?.burrow != 12)
+  world.retire(12)
+  for frame in 0..61 * 60 {
+    if frame == 60 {
+      expect bring_back(edit world)
+        == "Poppy came back: 16 nuts came from Amber, and 134 stayed put."
+    }
+
+    world.step()
+    expect others.all((id, was) => world.nuts.bodies[id] == was)
+  }
+
+  expect others.size == 134
+    and is_at_rest(world)
+    and seen_keepers(world).count(door => door == 12) == 16
+  expect_every_nut_home(world)
+}
+
+test "a keeper who's brought straight back finds everything as it was, wrong shortcuts and all" (
+  others: List<Hue>,
+  newcomer: Hue,
+  near: Hue,
+) {
+  var world = World([0, 180] + others, List.filled_by(40, k => k * 137 % 360))
+  world.dig(newcomer)
+  run_for(edit world, 1)
+  var twin = copy world
+  world.retire(world.ring.keeper_of(near))
+  world.bring_back()
+  expect world.ring == twin.ring
+  world.step()
+  twin.step()
+  expect world.nuts.bodies == twin.nuts.bodies
 }
 
 test "nuts land inside the ring, even when they're thrown from the forest, until it's full" {
@@ -150,6 +214,15 @@ test "that holds in a long, busy run, in which runners meet everything that they
     ])
   }
 
+  for round in 0..16 {
+    moves.extend([
+      Move { deed: :search, tenths: 3 },
+      Move { deed: :retire, tenths: round },
+      Move { deed: :scatter, tenths: round % 3 * 7 },
+      Move { deed: :bring_back, tenths: 15 - round },
+    ])
+  }
+
   play(edit onlooker, moves)
   expect Sight.all.filter(sight => not onlooker.sights.has(sight)).is_empty()
 }
@@ -227,4 +300,31 @@ test "that holds in a long lesson, while burrows keep retiring and being dug aga
   }
 
   expect play_lesson(edit onlooker, turns) > 0
+}
+
+test "that holds while keepers retire and come back, at the runner's door and ahead of it" {
+  set_time_limit(3m)
+  var onlooker = Onlooker(List.filled_by(4, k => k * 90), List.filled_by(20, k => k * 137 % 360))
+  var turns = List<Turn>()
+  for round in 0..40 {
+    turns.extend([
+      Turn {
+        request: :choose,
+        deed: if round % 3 == 0 { :retire } else { none },
+        site: :roomy,
+        tenths: 0,
+      },
+      Turn { request: :door(round * 90 % 360), deed: :bring_back, site: :roomy, tenths: 0 },
+      Turn {
+        request: :color((round * 90 + 260) % 360),
+        deed: :retire,
+        site: :roomy,
+        tenths: round % 16,
+      },
+      Turn { request: :hop, deed: none, site: :roomy, tenths: round % 5 * 3 },
+      Turn { request: :hop, deed: :bring_back, site: :roomy, tenths: 15 },
+    ])
+  }
+
+  expect play_lesson(edit onlooker, turns) > 0 and onlooker.sights.has(:coming_back)
 }

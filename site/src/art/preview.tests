@@ -24,7 +24,7 @@ fn try_out(edit world: World, intent: Intent) -> (Text?, News, Int) {
 test "hovering lights just the nuts that then move, and the hint and the news count them" {
   var world = World([40, 200], every_color)
   expect try_out(edit world, :dig(10))
-    == ("Dig here, and take 170 nuts from Ginger", :dug(10, 40, 170, 190), 170)
+    == ("Dig here, and take 170 nuts from Ginger", :opened(10, :newcomer, 40, 170, 190), 170)
 
   world = World([10, 40, 200], every_color)
   expect try_out(edit world, :retire(10))
@@ -36,7 +36,9 @@ test "that holds wherever the burrows are" (first: Hue, others: List<Hue>, site:
   if world.ring.has_room_at(site) {
     (hint, news, moved) = try_out(edit world, :dig(site))
     expect (hint else "").contains(" {moved} nuts ")
-    expect news is :dug(_, _, came, stayed) and came == moved and stayed == 360 - moved
+    expect news is :opened(_, :newcomer, _, came, stayed)
+      and came == moved
+      and stayed == 360 - moved
   } else if world.ring.burrows.size > 1 {
     (hint, news, moved) = try_out(edit world, :retire(world.ring.nearest_burrow(site)))
     expect (hint else "").contains(" {moved} nuts ")

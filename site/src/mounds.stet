@@ -27,6 +27,16 @@ pub fn Mounds.step(edit self, ring: Ring, seconds: F32) {
     if not @all.any(mound => mound.hue == hue) { @all.push(Mound { hue }) }
   }
 
+  // A keeper who comes back may know a ruin that everyone else had forgotten. Its own keeper is
+  // long gone.
+  for _, known in ring.burrows {
+    for reach in Reach.all {
+      hue = known.end(reach)
+      if @all.any(mound => mound.hue == hue) { continue }
+      @all.push(Mound { hue, is_open: false, presence: 0, seconds_retired: 60 })
+    }
+  }
+
   for edit mound in @all { mound.step(ring, seconds) }
 
   @all.retain(mound => mound.presence > 0)

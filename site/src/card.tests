@@ -19,7 +19,7 @@ pub fn open_lesson() -> BrowserTab {
 }
 
 // The card's lines, from top to bottom.
-fn card(tab: BrowserTab) -> List<Text> { tab.texts(css(".lesson p, .lesson tbody tr")) }
+pub fn card(tab: BrowserTab) -> List<Text> { tab.texts(css(".lesson p, .lesson tbody tr")) }
 
 pub fn pick(tab: BrowserTab, start: Vec2, color: Vec2) {
   click_at(tab, start)
@@ -37,9 +37,9 @@ pub fn hop(tab: BrowserTab, times: Int = 1) {
   }
 }
 
-fn is_paused(tab: BrowserTab) -> Bool { tab.attribute("Pause", "aria-pressed") == "true" }
+pub fn is_paused(tab: BrowserTab) -> Bool { tab.attribute("Pause", "aria-pressed") == "true" }
 
-fn finger_at(tab: BrowserTab, at: Vec2) {
+pub fn finger_at(tab: BrowserTab, at: Vec2) {
   pixel = vec2(195, 375) + at * (195.0 / 148.0)
   tab.finger_down(css("canvas"), F64(pixel.x), F64(pixel.y))
   tab.finger_up()

@@ -7,6 +7,7 @@ button, label { pointer-events: auto; }
 .deed:hover { background: #ffffff1c; }
 .deed > :global(svg) { flex: none; width: 1.2rem; height: 1.2rem; color: #e9b45c; }
 .deed small { display: block; font-weight: 400; color: #b4c8c0; }
+.undo { grid-column: 1 / -1; }
 .choosing small { visibility: hidden; }
 label { font-size: 0.85rem; font-weight: 400; }
 .row { --gap: 0.2rem; }
@@ -17,17 +18,25 @@ label { font-size: 0.85rem; font-weight: 400; }
   .deed small { display: none; }
 }
 
+/* Below the ring there's no room for another row, so Bring back stands at the end of the others. */
 @media not (min-aspect-ratio: 3/2) {
   nav { gap: 0.5rem; display: flex; flex-wrap: wrap; justify-content: center; align-items: center; }
-  .deeds { flex: 1 1 33.5rem; grid-template-columns: repeat(auto-fit, minmax(8rem, 1fr)); }
-  .deed { gap: 0.5rem; padding-inline: 0.5rem; }
+  .deeds { flex: 1 1 40rem; grid-template-columns: repeat(4, 1fr) min-content; }
+  .deed { gap: 0.4rem; padding-inline: 0.4rem; }
+  .undo { grid-column: -2; flex-direction: column; justify-content: center; gap: 0; padding-block: 0; text-align: center; }
 }
 
 /* Only a tall phone has room for two rows. */
-@media (max-width: 35.5rem) and (max-aspect-ratio: 1499/1000) and ((min-aspect-ratio: 53/100) or (max-height: 650px)) {
-  .deeds { grid-template-columns: repeat(4, 1fr); }
+@media (max-width: 44rem) and (not (min-aspect-ratio: 53/100)) and (height > 650px) {
+  .deeds { grid-template-columns: 1fr 1fr min-content; }
+  .undo { grid-row: 1 / 3; white-space: normal; }
+}
+
+/* Where the buttons are narrow, their words wrap and their icons go. */
+@media (max-aspect-ratio: 1499/1000) and ((max-width: 23.25rem) or ((max-width: 44rem) and ((min-aspect-ratio: 53/100) or (max-height: 650px)))) {
   .deed { justify-content: center; padding-inline: 0.2rem; text-align: center; white-space: normal; }
   .deed > :global(svg) { display: none; }
+  .deed small { font-size: 0.72rem; }
 }
 
 @media (max-width: 340px) { label { font-size: 0.7rem; } }

@@ -15,6 +15,7 @@ pub fn Order.repeats(self) -> Bool { self is :deed(:scatter) | :point(_) }
 pub const commands: List<Command<Order>> = [
   Command { id: :deed(:dig), label: "Dig a burrow", keys: "d" },
   Command { id: :deed(:retire), label: "Retire a burrow", keys: "r" },
+  Command { id: :deed(:bring_back), label: "Bring back whoever retired last", keys: "b" },
   Command { id: :deed(:scatter), label: "Scatter nuts", keys: "n" },
   Command { id: :deed(:search), label: "Search for a nut", keys: "s" },
   Command { id: :point(vec2(-1, 0)), label: "Point left", keys: "left" },
@@ -57,6 +58,10 @@ pub view Controls() {
       <DeedButton deed={:search} label="Search" tip="or touch a nut">
         <Icon name={icons.search}/>
       </DeedButton>
+      <button class="deed undo" on.click={obey(:deed(:bring_back))}>
+        <Icon name={icons.undo_2}/>
+        "Bring back"
+      </button>
     </div>
     <div class="row">
       <div class="segmented" role="group" aria-label="Pace">

@@ -157,6 +157,8 @@ test "the guide gives the rules and the keys, and closes again" {
   expect tab.has_text(css("dialog"), "Scatter nuts")
   expect tab.has_text(css("dialog"), "Press Lesson to follow one search door by door")
   expect tab.has_text(css("dialog"), "Hop, in a lesson")
+  expect tab.has_text(css("dialog"), "Bring back undoes the latest retirement")
+  expect tab.has_text(css("dialog"), "Bring back whoever retired last")
   tab.click("Back to the clearing")
   expect tab.count(css("dialog")) == 0
   tab.press("?")

@@ -21,6 +21,10 @@ pub view Guide() {
         "eighth of the way around. A runner asks at each door, and takes the longest that doesn't "
         "overshoot. A nut that's searched for and found is planted, and comes up as a flower."
       </p>
+      <p>
+        "Bring back undoes the latest retirement, once. The keeper opens its old burrow, takes back its "
+        "nuts and knows the shortcuts that it left with, unless someone has since dug too near."
+      </p>
       <ul>
         <li class="search">"A search, in the color that it's looking for"</li>
         <li class="sound">"A shortcut, in its keeper's color"</li>

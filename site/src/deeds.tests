@@ -1,0 +1,114 @@
+// Bringing a keeper back, as it's seen on the page.
+import test_tabs { BrowserTab, becomes_true, css, wait }
+import ./card { card, finger_at, hop, is_paused, open_lesson, pick }
+import ./controls { expect_controls_clear_of_hoards, figures, hold, open_undrawn }
+import ./layout { door }
+import ./looking { click_at }
+
+with test_tabs
+
+const nobody = "There's nobody to bring back."
+
+// The window is the size that `click_at` expects, and the mounds have risen.
+fn open_scene() -> BrowserTab {
+  tab = open_undrawn()
+  tab.resize(1000, 592)
+  wait(1s)
+  tab
+}
+
+fn to_repair(tab: BrowserTab) -> Text { tab.texts(css("dd"))[3] }
+
+fn latest_news(tab: BrowserTab) -> List<Text> { tab.texts(css("ol li:first-child > *")) }
+
+test "with nobody to bring back, the page says so and stays paused" {
+  set_time_limit(3m)
+  tab = open_undrawn()
+  tab.press("p")
+  tab.press("b")
+  expect tab.is_visible(nobody) and is_paused(tab) and figures(tab) == "10 150 0"
+}
+
+test "only the latest retirement is undone, and only once, however long B is held" {
+  set_time_limit(3m)
+  tab = open_scene()
+  click_at(tab, door(196))
+  click_at(tab, door(222))
+  hold(tab, "b", 5)
+  expect latest_news(tab) == ["Azure came back", "30 nuts came from Indigo, and 120 stayed put."]
+  expect figures(tab) == "9 150 0" and not tab.is_visible(nobody)
+  tab.press("b")
+  expect figures(tab) == "9 150 0" and tab.is_visible(nobody)
+}
+
+test "a keeper isn't brought back on top of a newcomer, and the page says why" {
+  set_time_limit(3m)
+  tab = open_scene()
+  click_at(tab, door(196))
+  wait(2s)
+  click_at(tab, door(each(182, 196)))
+  tab.click("Pause")
+  tab.click("Bring back")
+  expect tab.is_visible("There's no room to bring Sky back.")
+  expect is_paused(tab) and figures(tab) == "10 150 0"
+}
+
+test "the card follows a keeper who comes back, and who still knows its shortcuts" {
+  set_time_limit(5m)
+  tab = open_lesson()
+  pick(tab, door(12), door(250))
+  click_at(tab, door(196))
+  tab.click("Fast")
+  wait(20s)
+  expect to_repair(tab) == "5" and card(tab)[4] == "half Sky 184° ruin taken"
+
+  tab.press("b")
+  wait(400ms)
+  expect tab.texts(css("dd")) == ["10", "150", "0", "0"] and card(tab)[4] == "half Sky 184° taken"
+  hop(tab)
+  expect card(tab)[1..] == [
+    "next door Azure 26° taken",
+    "eighth Indigo 66° overshoots",
+    "quarter Orchid 109° overshoots",
+    "half Amber 212° overshoots",
+  ]
+
+  tab.press("b")
+  expect tab.is_visible(nobody)
+}
+
+test "a keeper comes back while a lesson is choosing, and scouts mend what that outdates" {
+  set_time_limit(5m)
+  tab = open_scene()
+  click_at(tab, door(196))
+  tab.click("Fast")
+  wait(400ms)
+  expect to_repair(tab) == "5" and becomes_true(30s, () => to_repair(tab) == "0")
+
+  tab.click("Lesson")
+  tab.press("b")
+  wait(400ms)
+  click_at(tab, door(12))
+  expect to_repair(tab) == "5" and card(tab)[4] == "half Azure 210° outdated"
+  tab.click("Lesson")
+  expect becomes_true(30s, () => to_repair(tab) == "0")
+}
+
+test "a finger brings a keeper back on a phone, with the lesson closed or open" {
+  set_time_limit(5m)
+  tab = open_undrawn(has_touch_screen: true)
+  expect_controls_clear_of_hoards(tab, 390, 750)
+  wait(1s)
+  for has_lesson in [false, true] {
+    finger_at(tab, door(150))
+    if has_lesson { tab.tap("Lesson") }
+    tab.tap("Pause")
+    expect figures(tab) == "9 150 0" and is_paused(tab)
+    tab.tap("Bring back")
+    expect figures(tab) == "10 150 0" and not is_paused(tab)
+    expect_controls_clear_of_hoards(tab, 390, 750)
+    if has_lesson { tab.tap("Lesson") }
+    expect latest_news(tab) == ["Mint came back", "13 nuts came from Sky, and 137 stayed put."]
+    wait(2s)
+  }
+}

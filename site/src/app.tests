@@ -94,6 +94,17 @@ test "a retired keeper trots away, and leaves a dark ruin with no nuts leading u
   expect look_around(tab, place(216, 124)).all(seen => seen.brightness() < 110)
 }
 
+test "a keeper who comes back sits on its mound again, with its nuts leading up to it" {
+  set_time_limit(3m)
+  tab = open_clearing()
+  click_at(tab, door(222))
+  watch(tab, 5s)
+  tab.press("b")
+  watch(tab, 6s)
+  expect look(tab, door(222) + vec2(-2, -10.5)).is_fur()
+  expect look_around(tab, place(216, 124)).any(seen => seen.is_blue())
+}
+
 test "a shortcut to a ruin is dashed in red, until it's repaired" {
   set_time_limit(3m)
   tab = open_clearing()

@@ -1,4 +1,6 @@
 import test_tabs { BrowserTab, css, wait }
+import ./card { card, is_paused }
+import ./controls { figures, open_undrawn }
 import ./layout { door }
 import ./looking { click_at, open_clearing, point_at }
 
@@ -102,4 +104,60 @@ test "the cursor stays in the window, and goes with the focus or a change of siz
   tab.resize(600, 800)
   wait(200ms)
   expect tab.count(css(".cursor")) == 0
+}
+
+// ## Looking with a finger
+
+// The mounds have risen, and the world is paused.
+fn open_phone() -> BrowserTab {
+  tab = open_undrawn(has_touch_screen: true)
+  tab.resize(390, 750)
+  wait(1s)
+  tab.press("p")
+  tab
+}
+
+fn on_phone(at: Vec2) -> Vec2 { vec2(195, 375) + at * (195.0 / 148.0) }
+
+fn put_finger(tab: BrowserTab, pixel: Vec2, finger: Int = 1) {
+  tab.finger_down(css("canvas"), F64(pixel.x), F64(pixel.y), finger: finger)
+}
+
+fn slide_finger(tab: BrowserTab, pixel: Vec2) {
+  tab.finger_move(css("canvas"), F64(pixel.x), F64(pixel.y))
+}
+
+test "a finger rests on Sky or slides off it without acting, and a tap retires it" {
+  set_time_limit(3m)
+  (tab, sky) = (open_phone(), vec2(159, 501))
+  put_finger(tab, sky)
+  wait(2s)
+  expect tab.texts(css(".hint")) == ["Retire Sky, and hand 19 nuts to Azure"]
+  tab.finger_up()
+  expect figures(tab) == "10 150 0" and is_paused(tab)
+
+  // These are Poppy and the buttons.
+  for end in [on_phone(door(12)), vec2(159, 660)] {
+    put_finger(tab, sky)
+    slide_finger(tab, end)
+    tab.finger_up()
+    expect figures(tab) == "10 150 0" and is_paused(tab)
+  }
+
+  put_finger(tab, sky)
+  tab.finger_up()
+  expect figures(tab) == "9 150 0" and not is_paused(tab)
+}
+
+test "a finger slides to an exact color while a lesson is choosing" {
+  set_time_limit(3m)
+  tab = open_phone()
+  tab.tap("Lesson")
+  put_finger(tab, on_phone(door(12)))
+  tab.finger_up()
+  put_finger(tab, on_phone(door(240)))
+  wait(1s)
+  slide_finger(tab, on_phone(door(250)))
+  tab.finger_up()
+  expect card(tab)[0] == "At Poppy, 238° to go to reach 250°"
 }

@@ -149,6 +149,73 @@ test "a finger rests on Sky or slides off it without acting, and a tap retires i
   expect figures(tab) == "9 150 0" and not is_paused(tab)
 }
 
+// A finger rests, slides to each of the `stops`, which are in pixels from where it came down, and
+// is lifted.
+data Gesture { rest: Duration = 0ms, stops: List<Vec2> = [] }
+
+fn Gesture.make(self, tab: BrowserTab, from: Vec2) {
+  put_finger(tab, from)
+  wait(@rest)
+  for stop in @stops { slide_finger(tab, from + stop) }
+  tab.finger_up()
+}
+
+test "whatever is under a finger, it acts just if it's lifted in half a second and never strays" {
+  set_time_limit(5m)
+  tab = open_phone()
+  looks = [
+    Gesture { rest: 520ms },
+    Gesture { stops: [vec2(0, 11)] },
+    Gesture { stops: [vec2(-8, 8), vec2(0, 0)] },
+    Gesture { rest: 200ms, stops: [vec2(-40, 0), vec2(1, 0)] },
+  ]
+
+  // These are the wheel, a burrow, a nut and the grass.
+  nut = first_world().nuts.bodies[1].at
+  for (at, tap, after) in [
+    (door(242), Gesture { rest: 480ms }, "11 150 0"),
+    (door(48), Gesture { stops: [vec2(0, -9)] }, "10 150 0"),
+    (nut, Gesture { stops: [vec2(6, 6), vec2(-6, -6), vec2(0, 0)] }, "10 150 0"),
+    (vec2(0, 0), Gesture { rest: 300ms, stops: [vec2(9, 0)] }, "10 156 0"),
+  ] {
+    before = tab.screen()
+    for look in looks {
+      look.make(tab, on_phone(at))
+      expect (at, look, tab.screen()) == (at, look, before)
+    }
+
+    tap.make(tab, on_phone(at))
+    expect figures(tab) == after and not is_paused(tab)
+    tab.press("p")
+  }
+}
+
+test "a second finger doesn't turn a look into a tap, and only the first that's lifted can act" {
+  set_time_limit(3m)
+  tab = open_phone()
+  (sky, poppy) = (on_phone(door(196)), on_phone(door(12)))
+  for lifted in [[1, 2], [2, 1]] {
+    put_finger(tab, sky)
+    wait(1s)
+    put_finger(tab, poppy, finger: 2)
+    for finger in lifted { tab.finger_up(finger: finger) }
+    expect is_paused(tab) == (lifted[0] == 1)
+  }
+
+  expect tab.texts(css("li strong")) == ["Poppy retired"] and figures(tab) == "9 150 0"
+}
+
+test "a mouse acts where it's let go, however long it was held and however far it went" {
+  set_time_limit(3m)
+  tab = open_clearing()
+  point_at(tab, vec2(0, 0))
+  tab.pointer_down()
+  wait(2s)
+  point_at(tab, door(196))
+  tab.pointer_up()
+  expect figures(tab) == "9 150 0"
+}
+
 test "a finger slides to an exact color while a lesson is choosing" {
   set_time_limit(3m)
   tab = open_phone()

@@ -186,7 +186,7 @@ test "a press that began on a button does nothing where it's let go" {
   expect figures(tab) == "10 150 0"
 }
 
-test "a finger sees the hint while it rests, and acts when it's lifted" {
+test "a tap shows the hint while the finger is down, and acts when it's lifted" {
   set_time_limit(3m)
   tab = open_undrawn(has_touch_screen: true)
   tab.resize(370, 800)

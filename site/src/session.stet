@@ -5,6 +5,7 @@ import ./chimes
 import ./deeds { Deed }
 import ./layout
 import ./lesson { Request }
+import ./presses { Mark, Press }
 import ./touch { Intent }
 import ./wheel { Hue }
 import ./whims { Whims }
@@ -43,7 +44,7 @@ pub var pace = Pace.normal
 pub var pointer: Pointer? = none
 pub var has_whims = true
 pub var window = window_size()
-var is_pressed = false
+var pressed = Map<Int, Press>()
 var last_click: Click? = none
 var whims = Whims()
 var unspent_seconds: F32 = step_seconds / 4
@@ -108,21 +109,32 @@ pub fn point(event: PointerEvent) {
   uv = vec2(F32(event.x), F32(event.y)) / size
   camera = layout.camera(size)
   @pointer = Pointer { uv, at: camera.top_left + uv * camera.size }
+  if edit @pressed.get(event.id) is some(held) { held.follow(mark_of(event)) }
+}
+
+fn mark_of(event: PointerEvent) -> Mark {
+  Mark { pixel: vec2(F32(event.client_x), F32(event.client_y)), time: event.time_stamp }
 }
 
 pub fn press(event: PointerEvent) {
   point(event)
-  @is_pressed = event.button == 0
+  if event.button == 0 { @pressed[event.id] = Press(mark_of(event)) }
 }
 
-// A touch acts when it's let go, so a finger can rest on something to see what would happen.
+// A finger can't hover, so one that rests or slides is only looking. But a pick changes nothing in
+// the ring, and sliding helps to get an exact color.
 pub fn release(event: PointerEvent) {
   point(event)
-  if replace(edit @is_pressed, false) { click(event.time_stamp) }
+  if @pressed.get(event.id) is some(held)
+      and (held.is_tap or not event.touch or @world.is_choosing()) {
+    click(event.time_stamp)
+  }
+
+  @pressed.clear()
   if event.touch { leave() }
 }
 
-pub fn leave() { (@pointer, @is_pressed) = (none, false) }
+pub fn leave() { (@pointer, @pressed) = (none, Map()) }
 
 // The cursor starts from the mouse, or else from the middle, and stays in the window.
 pub fn move_cursor(direction: Vec2) {

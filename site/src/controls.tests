@@ -228,6 +228,27 @@ test "no button covers a hoard on a short phone" {
   expect_controls_clear_of_hoards(open_undrawn(), 375, 553)
 }
 
+test "on a short touch screen, Sky's nuts are clear of the buttons, and a tap searches for one" {
+  set_time_limit(3m)
+  (width, height) = each((375, 553), (320, 568), (360, 560))
+  tab = open_undrawn(has_touch_screen: true)
+  for _ in 0..2 {
+    tab.press("l")
+    expect_controls_clear_of_hoards(tab, width, height)
+  }
+
+  wait(1s)
+  nuts = session.first_world().nuts.bodies.values()
+  nut = nuts.first_where(body => body.hue == 188) else panic("no nut has that color")
+  window = vec2(F32(width), F32(height))
+  camera = layout.camera(window)
+  pixel = (nut.at - camera.top_left) / camera.size * window
+  tab.finger_down(css("canvas"), F64(pixel.x), F64(pixel.y))
+  tab.finger_up()
+  wait(20s)
+  expect figures(tab) == "10 149 1"
+}
+
 test "no button covers a hoard or leaves the window, whatever its shape" {
   set_time_limit(5m)
   expect_clear_in_every_window(open_undrawn())

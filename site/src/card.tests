@@ -10,8 +10,8 @@ import ./session { steer_to }
 with test_tabs
 
 // The window is the size that `click_at` expects.
-pub fn open_lesson() -> BrowserTab {
-  tab = open_undrawn()
+pub fn open_lesson(has_touch_screen: Bool = false) -> BrowserTab {
+  tab = open_undrawn(has_touch_screen: has_touch_screen)
   tab.resize(1000, 592)
   tab.click("Lesson")
   wait(1s)
@@ -239,7 +239,7 @@ test "life waits for a lesson, held keys act once, and closing in the middle of 
 
 test "neither the card nor its buttons cover a hoard or leave the window, whatever its shape" {
   set_time_limit(8m)
-  tab = open_lesson()
+  tab = open_lesson(has_touch_screen: each(false, true))
   pick(tab, door(222), door(250))
   hop(tab)
   tab.click("Again")

@@ -214,12 +214,13 @@ pub fn expect_controls_clear_of_hoards(tab: BrowserTab, width: Int, height: Int)
   tab.resize(width, height)
   window = vec2(F32(width), F32(height))
   reach = 141 * window.y / layout.camera(window).size.y
-  for box in tab.bounding_boxes(css("button, nav label, .lesson")) {
+  for box in tab.bounding_boxes(css("button, nav label, .lesson, .toast")) {
     (from, to) =
       (vec2(F32(box.x), F32(box.y)), vec2(F32(box.x + box.width), F32(box.y + box.height)))
     nearest = (window / 2).max(from).min(to)
-    is_clear = (nearest - window / 2).length() >= reach and to.x <= window.x and to.y <= window.y
-    expect (width, height, is_clear) == (width, height, true)
+    is_clear = (nearest - window / 2).length() >= reach
+    is_in_window = from.x >= 0 and from.y >= 0 and to.x <= window.x and to.y <= window.y
+    expect (width, height, is_clear, is_in_window) == (width, height, true, true)
   }
 }
 
@@ -251,12 +252,22 @@ test "on a short touch screen, Sky's nuts are clear of the buttons, and a tap se
 
 test "no button covers a hoard or leaves the window, whatever its shape" {
   set_time_limit(5m)
-  expect_clear_in_every_window(open_undrawn())
+  expect_clear_in_every_window(open_undrawn(has_touch_screen: each(false, true)))
 }
 
+test "no notice covers a hoard or leaves the window, even when three come at once" {
+  set_time_limit(5m)
+  tab = open_undrawn(has_touch_screen: each(false, true))
+  tab.press("b")
+  for _ in 0..152 { tab.press("s") }
+  expect_clear_in_every_window(tab)
+  expect tab.is_visible("Every hoarded nut is already being sought.")
+}
+
+// Some of these sizes are just past one where the styles change, which is where they're tightest.
 pub fn expect_clear_in_every_window(tab: BrowserTab) {
-  for width in [320, 360, 412, 560, 570, 667, 780, 900, 1024, 1400] {
-    for height in [340, 500, 521, 600, 660, 780, 1060] {
+  for width in [320, 341, 360, 373, 385, 412, 560, 570, 667, 705, 780, 900, 1024, 1400] {
+    for height in [340, 500, 521, 561, 600, 651, 660, 727, 780, 1060] {
       expect_controls_clear_of_hoards(tab, width, height)
     }
   }

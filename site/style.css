@@ -23,11 +23,19 @@ header p { display: none; margin: 0.6rem 0 0; font-size: 0.85rem; color: #b4c8c0
     padding: min(3.5vh, 1.75rem) 1.5rem;
     grid-template: "title . almanac" auto "controls . almanac" 1fr / var(--side) 1fr var(--side);
   }
+
+  /* Notices keep to the room beside the hoards. */
+  .toasts { max-width: max(11rem, 50vw - 48vh - 1rem); }
 }
 
 @media not (min-aspect-ratio: 3/2) {
   main > header:first-of-type { background: none; box-shadow: none; }
   main:has(.teaching) > header { visibility: hidden; }
+}
+
+/* Below the hoards, or in a short window, there's room for only the latest notice. */
+@media (not (min-aspect-ratio: 3/2)) or (max-height: 520px) {
+  .toast ~ .toast { display: none; }
 }
 
 @media (min-aspect-ratio: 3/2) and (min-height: 521px) {

@@ -12,7 +12,8 @@ button, label { pointer-events: auto; }
 label { font-size: 0.85rem; font-weight: 400; }
 .row { --gap: 0.2rem; }
 
-@media (max-height: 520px) {
+/* A touch screen's buttons are taller, so its column runs out of room sooner. */
+@media (max-height: 520px), (pointer: coarse) and (min-aspect-ratio: 3/2) and (max-height: 560px) {
   .deeds { grid-template-columns: 1fr 1fr; }
   .deed { gap: 0.3rem; padding-inline: 0.4rem; }
   .deed small { display: none; }
@@ -37,6 +38,12 @@ label { font-size: 0.85rem; font-weight: 400; }
   .deed { justify-content: center; padding-inline: 0.2rem; text-align: center; white-space: normal; }
   .deed > :global(svg) { display: none; }
   .deed small { font-size: 0.72rem; }
+}
+
+/* They're wider too, and on a narrow phone would push the switch onto a row of its own. */
+@media (pointer: coarse) and (max-width: 24rem) {
+  .deed { font-size: 0.875rem; }
+  .row button { width: 1.75rem; min-width: 0; }
 }
 
 @media (max-width: 340px) { label { font-size: 0.7rem; } }

@@ -261,6 +261,12 @@ test "no notice covers a hoard or leaves the window, even when three come at onc
   tab.press("b")
   for _ in 0..152 { tab.press("s") }
   expect_clear_in_every_window(tab)
+
+  // A wide window shows all three, and a phone just the latest.
+  tab.resize(1000, 592)
+  expect tab.texts(css(".toast")).size == 3
+  tab.resize(375, 553)
+  expect tab.texts(css(".toast")).size == 1
   expect tab.is_visible("Every hoarded nut is already being sought.")
 }
 

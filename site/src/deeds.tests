@@ -10,7 +10,7 @@ with test_tabs
 const nobody = "There's nobody to bring back."
 
 // The window is the size that `click_at` expects, and the mounds have risen.
-fn open_scene() -> BrowserTab {
+pub fn open_scene() -> BrowserTab {
   tab = open_undrawn()
   tab.resize(1000, 592)
   wait(1s)

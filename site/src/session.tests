@@ -1,6 +1,7 @@
 import test_tabs { BrowserTab, css, wait }
 import ./card { card, is_paused }
 import ./controls { figures, open_undrawn }
+import ./deeds { open_scene }
 import ./layout { door }
 import ./looking { click_at, open_clearing, point_at }
 
@@ -227,4 +228,56 @@ test "a finger slides to an exact color while a lesson is choosing" {
   slide_finger(tab, on_phone(door(250)))
   tab.finger_up()
   expect card(tab)[0] == "At Poppy, 238° to go to reach 250°"
+}
+
+// ## Touching a nut again
+
+fn click_pixel(tab: BrowserTab, x: F64, y: F64) {
+  tab.point_at(css("canvas"), x, y)
+  tab.pointer_down()
+  tab.pointer_up()
+}
+
+// A lesson is the only way to read a nut's color.
+fn nut_hint(tab: BrowserTab) -> Text {
+  tab.press("l")
+  click_at(tab, door(12))
+  tab.point_at(css("canvas"), 500.0, 544.0)
+  hint = tab.texts(css(".hint")).join("")
+  tab.press("l")
+  hint
+}
+
+test "a nut that's being sought refuses a second click, and the world stays paused" {
+  set_time_limit(3m)
+  tab = open_scene()
+  expect nut_hint(tab) == "Pick this nut's color, 169°"
+  click_pixel(tab, 500.0, 544.0)
+  tab.press("p")
+  wait(1s)
+  click_pixel(tab, 500.0, 544.0)
+  expect tab.texts(css(".hint")) == ["This nut is already being sought"]
+  expect tab.is_visible("This nut is already being sought.") and is_paused(tab)
+  tab.press("p")
+  wait(20s)
+  expect figures(tab) == "10 149 1"
+  expect not nut_hint(tab).contains("169°")
+}
+
+test "a second click on a nut beside a keeper's head doesn't retire the keeper" {
+  set_time_limit(5m)
+  tab = open_scene()
+  for _ in 0..42 { tab.press("n") }
+  wait(2m)
+  tab.point_at(css("canvas"), 531.0, 64.0)
+  expect tab.texts(css(".hint")) == ["Search for this nut"]
+  click_pixel(tab, 531.0, 64.0)
+  wait(1s)
+  click_pixel(tab, 531.0, 64.0)
+  wait(20s)
+  expect figures(tab) == "10 399 1"
+
+  // This nut lies behind Poppy's head.
+  tab.point_at(css("canvas"), 541.0, 66.0)
+  expect tab.has_text(css(".hint"), "Retire Poppy")
 }

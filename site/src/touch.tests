@@ -1,3 +1,4 @@
+import ./art/cast
 import ./deeds { Deed }
 import ./layout { door, place }
 
@@ -80,6 +81,66 @@ test "every hoarded nut can be touched, unless its keeper sits in front of it" {
     is_hidden = offset.x.abs() < 5 and -20 < offset.y < 0
     expect is_hidden or intent_at(world, body.at) == :search(id)
   }
+}
+
+type Upset = calm | retirement | newcomer | return_of_keeper
+
+// Only a keeper near the top of the ring has its head among the nuts.
+type NearTop = Int where -30 <= it <= 30
+type Frames = Int where 0 <= it <= 90
+
+// Every third nut is being sought, and the others may be changing hands.
+fn busy_hoard(burrow: Hue, upset: Upset, time: u16) -> World {
+  var world = settled([burrow, 180], List.filled_by(60, k => wheel.turned(burrow, 359 - k % 30)))
+  world.time = F64(time)
+  for id in 0..60 by 3 { world.search(id) }
+  match upset {
+    :calm => {}
+    :newcomer => world.dig(wheel.turned(burrow, 345))
+    :retirement | :return_of_keeper => world.retire(burrow)
+  }
+
+  if upset == :return_of_keeper {
+    for _ in 0..20 { world.step() }
+    world.bring_back()
+  }
+
+  world
+}
+
+test "a touch on any part of a nut that's seen in a hoard searches for it, or is refused" (
+  turn: NearTop,
+  upset: Upset,
+  frames: Frames,
+  time: u16,
+) {
+  burrow = (turn + 360) % 360
+  before = busy_hoard(burrow, :calm, time).nuts.bodies
+  var world = busy_hoard(burrow, upset, time)
+  for _ in 0..frames { world.step() }
+  agoutis = cast.agoutis(world)
+  for id, body in world.nuts.bodies {
+    if body.at != before[id].at { continue }
+    for point in [body.at] + List.filled_by(12, k => body.at + place(F32(k) * 30, 2.3)) {
+      is_hidden =
+        body.stage is :hoarded and agoutis.any(agouti => agouti.covers(point, F32(world.time)))
+      if is_hidden { continue }
+      intent = intent_at(world, point)
+      if id % 3 == 0 {
+        expect intent.is_refused() and intent.hint(world.ring) == "This nut is already being sought"
+      } else if body.stage is :hoarded {
+        expect intent == :search(id)
+      } else {
+        expect intent.is_refused() and intent.hint(world.ring) == "This nut is changing hands"
+      }
+    }
+  }
+}
+
+test "the half of a nut that shows past a keeper's head is the nut's, and the head is the keeper's" {
+  world = settled([12, 180], List.filled(40, 10))
+  expect intent_at(world, door(12) + vec2(2, -18)) is :search(_)
+  expect intent_at(world, door(12) + vec2(-0.3, -17.2)) == :retire(12)
 }
 
 test "when every hoarded nut is being sought, the refusal doesn't say that the hoards are empty" {

@@ -1,7 +1,7 @@
 // An agouti: a big golden rump, thin legs, a blunt nose and no tail. It's drawn facing right, with
 // its feet at the origin.
 import gpu
-import graphics { Fragment, RenderPass }
+import graphics { RenderPass }
 import shading { Quad, Rgb, Rgba, Vec2, direction, noise, rgb, sin, smoothstep, vec2, white }
 import ./paint { Instant, Layers, blend, disc, limb, oval }
 
@@ -83,8 +83,8 @@ fn Agouti.add_scarf(self, edit layers: Layers, at: Vec2, pose: Pose, now: Instan
   layers.add(scarf, @scarf * 1.1)
 }
 
-fn Agouti.color_at(self, pixel: Fragment, now: Instant) -> Rgba {
-  offset = (pixel.position_2d() - @at) / @size
+fn Agouti.color_at(self, point: Vec2, now: Instant) -> Rgba {
+  offset = (point - @at) / @size
   at = (offset * vec2(@facing, 1)).rotate(direction(-@tilt))
   pose = @pose()
   (body, legs) = (pose.to_body(at), pose.to_legs(at))
@@ -99,11 +99,16 @@ fn Agouti.color_at(self, pixel: Fragment, now: Instant) -> Rgba {
   layers.color * @opacity
 }
 
+// Whether it hides what's behind it at this point. Its shadow doesn't.
+pub fn Agouti.covers(self, point: Vec2, time: F32) -> Bool {
+  @color_at(point, Instant { time, pixel: 0.01 }).a > 0.9
+}
+
 pub fn draw(edit pass: RenderPass, agoutis: [Agouti], now: Instant) {
   pass.draw_quads(
     gpu.Buffer.of(agoutis.sorted_by(agouti => agouti.at.y)),
     :premultiplied,
     agouti => Quad.square(agouti.at - vec2(0, 4.5 * agouti.size), 12.5 * agouti.size),
-    (pixel, agouti) => agouti.color_at(pixel, now),
+    (pixel, agouti) => agouti.color_at(pixel.position_2d(), now),
   )
 }

@@ -27,6 +27,8 @@ const hollows: List<Vec2> = List.filled_by(hollow_count, k => {
 
 pub fn position(hollow: Hollow) -> Vec2 { hollows[hollow] }
 
+pub fn has_hollow_at(point: Vec2) -> Bool { hollows.has(point) }
+
 // The first hue after a hollow, as it's seen from the middle.
 fn bearing(hollow: Hollow) -> Hue { (quarters(hollow) * 90 / columns + 1) % wheel.degrees }
 

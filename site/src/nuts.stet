@@ -128,6 +128,11 @@ fn Nuts.hand_over(edit self, ring: Ring) {
   }
 }
 
+// A nut that has changed hands still lies in its old hollow until its turn comes.
+pub fn Body.lies_in_hoard(self) -> Bool {
+  @stage is :hoarded or (@stage is :migrating(_) and hoards.has_hollow_at(@at))
+}
+
 fn Body.step(edit self, seconds: F32) {
   @shine = saturate(@shine + (if @stage is :hoarded { -seconds } else { seconds * 3 }))
   if @stage is not :carried { @height = max(@height - seconds * 20, 0) }

@@ -1,5 +1,6 @@
 // What a touch means. There are no tools to choose among, since it depends on what's touched.
 import shading { Vec2, vec2 }
+import ./art/cast
 import ./layout { ring_radius }
 import ./names { name_of }
 import ./ring { NutId, Ring }
@@ -20,6 +21,8 @@ pub type Intent =
   | full
   | bare
   | all_sought
+  | already_sought
+  | changing_hands
   | last_burrow
   | nobody_retired
   | crowded_out(Hue)
@@ -27,8 +30,8 @@ pub type Intent =
 
 const handful = 6
 
-// About how large they're drawn.
-const nut_radius: F32 = 2.4
+// About how large they're drawn. A nut reaches this far with its stalk.
+const nut_radius: F32 = 3.7
 const keeper_half_width: F32 = 5
 
 type Spot = burrow(Hue) | nut(NutId) | wheel(Hue) | grass
@@ -40,13 +43,14 @@ pub fn intent_at(world: World, point: Vec2) -> Intent {
   if world.is_choosing() { return pick_at(world, point) }
 
   // A mound that's still rising or falling is left alone, so a touch that's late doesn't undo it.
-  if world.mounds.all.any(mound => is_on_mound(point, mound.hue) and mound.is_changing()) {
-    return :nothing
-  }
+  is_unsettled =
+    world.mounds.all.any(mound => is_on_mound(point, mound.hue) and mound.is_changing())
+  if is_unsettled and nut_seen_at(world, point) is none { return :nothing }
 
   match spot_at(world, point) {
     :burrow(burrow) => if world.ring.burrows.size > 1 { :retire(burrow) } else { :last_burrow }
-    :nut(nut) => :search(nut)
+    :nut(nut) if world.can_search_for(nut) => :search(nut)
+    :nut(nut) => if world.is_spoken_for(nut) { :already_sought } else { :changing_hands }
     :wheel(hue) => :dig(room_near(world.ring, hue) else return :crowded)
     :grass => if world.ring.nuts.size < most_nuts { :scatter(point) } else { :full }
   }
@@ -65,8 +69,7 @@ fn pick_at(world: World, point: Vec2) -> Intent {
 
 fn spot_at(world: World, point: Vec2) -> Spot {
   if burrow_at(world.ring, point) is some(burrow) {
-    is_beside_keeper = (point.x - layout.door(burrow).x).abs() >= keeper_half_width
-    if is_beside_keeper and nut_near(world, point, nut_radius) is some(nut) { return :nut(nut) }
+    if nut_seen_at(world, point) is some(nut) { return :nut(nut) }
     return :burrow(burrow)
   }
 
@@ -86,16 +89,33 @@ fn is_on_mound(point: Vec2, burrow: Hue) -> Bool {
   ((point - layout.door(burrow) + vec2(0, 6)) / vec2(11, 14)).length() < 1
 }
 
-// A nut that's already being sought can still lend a lesson its color.
+// A keeper hides a hoarded nut just where it's drawn, leaving out the tip of its nose.
+fn nut_seen_at(world: World, point: Vec2) -> NutId? {
+  nut = try nut_near(world, point, nut_radius)
+  time = F32(world.time)
+  is_hidden = world.nuts.bodies[nut].stage is :hoarded and world.mounds.all.any(mound => {
+    mound.is_open
+      and (point.x - layout.door(mound.hue).x).abs() < keeper_half_width
+      and cast.keeper(mound, time).covers(point, time)
+  })
+
+  if is_hidden { none } else { nut }
+}
+
+// Every nut that lies in a hoard counts, or a touch on it would go to whatever is beside it. A nut
+// may arrive in a hollow before another has left it, and then the one that's leaving is drawn on
+// top.
 fn nut_near(world: World, point: Vec2, reach: F32) -> NutId? {
   near = world.nuts.bodies.filter_map((id, body) => {
     distance = (body.at - point).length()
-    if distance >= reach { return none }
-    is_offered = if world.is_choosing() { body.stage is :hoarded } else { world.can_search_for(id) }
-    if is_offered { (distance, id) } else { none }
+    if distance < reach and body.lies_in_hoard() {
+      (distance, body.stage is :hoarded, id)
+    } else {
+      none
+    }
   })
 
-  near.min_by(((distance, _)) => distance)?.1
+  near.min_by(((distance, is_beneath, _)) => (distance, is_beneath))?.2
 }
 
 // A touch that's a little too near a neighbor digs at the nearest place that has room.
@@ -129,12 +149,13 @@ pub fn Intent.carry_out(self, edit world: World) {
     :pick_color(hue) => _ = world.teach(:color(hue))
     :pick_nut(nut) => _ = world.teach(:color(world.ring.nuts[nut].hue))
     :crowded | :full | :bare | :all_sought | :last_burrow | :nobody_retired | :crowded_out(_) => {}
-    :no_pick | :nothing => {}
+    :already_sought | :changing_hands | :no_pick | :nothing => {}
   }
 }
 
 pub fn Intent.is_refused(self) -> Bool {
   self is :crowded | :full | :bare | :all_sought | :last_burrow | :nobody_retired | :crowded_out(_)
+    or self is :already_sought | :changing_hands
 }
 
 // The arc that would change hands.
@@ -159,6 +180,8 @@ pub fn Intent.hint(self, ring: Ring) -> Text? {
     :crowded => "There's no room to dig"
     :bare => "There's no nut in any hoard to search for"
     :all_sought => "Every hoarded nut is already being sought"
+    :already_sought => "This nut is already being sought"
+    :changing_hands => "This nut is changing hands"
     :last_burrow => "The last keeper has to stay"
     :nobody_retired => "There's nobody to bring back"
     :crowded_out(burrow) => "There's no room to bring {name_of(burrow)} back"

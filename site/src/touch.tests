@@ -120,7 +120,9 @@ test "a touch on any part of a nut that's seen in a hoard searches for it, or is
   for _ in 0..frames { world.step() }
   agoutis = cast.agoutis(world)
   for id, body in world.nuts.bodies {
-    if body.at != before[id].at { continue }
+    is_beneath_another = body.stage is :hoarded
+      and world.nuts.bodies.any((other, above) => other != id and above.at == body.at)
+    if body.at != before[id].at or is_beneath_another { continue }
     for point in [body.at] + List.filled_by(12, k => body.at + place(F32(k) * 30, 2.3)) {
       is_hidden =
         body.stage is :hoarded and agoutis.any(agouti => agouti.covers(point, F32(world.time)))
@@ -135,6 +137,13 @@ test "a touch on any part of a nut that's seen in a hoard searches for it, or is
       }
     }
   }
+}
+
+test "where a nut has arrived in a hollow that another hasn't left, a touch goes to the one on top" {
+  var world = busy_hoard(0, :newcomer, 0)
+  for _ in 0..56 { world.step() }
+  (beneath, on_top) = (world.nuts.bodies[15], world.nuts.bodies[20])
+  expect beneath.at == on_top.at and intent_at(world, on_top.at) == :changing_hands
 }
 
 test "the half of a nut that shows past a keeper's head is the nut's, and the head is the keeper's" {

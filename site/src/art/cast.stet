@@ -20,7 +20,7 @@ pub fn agoutis(world: World) -> List<Agouti> {
 
 // A keeper sits on its mound and faces the clearing. It nibbles now and then, and hops when a
 // runner calls.
-fn keeper(mound: Mound, time: F32) -> Agouti {
+pub fn keeper(mound: Mound, time: F32) -> Agouti {
   door = layout.door(mound.hue)
   risen = smoothstep(0, 1, mound.height)
   nibbling = smoothstep(0.55, 0.7, noise(vec2(time * 0.35, F32(mound.hue))))

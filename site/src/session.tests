@@ -281,3 +281,30 @@ test "a second click on a nut beside a keeper's head doesn't retire the keeper" 
   tab.point_at(css("canvas"), 541.0, 66.0)
   expect tab.has_text(css(".hint"), "Retire Poppy")
 }
+
+// ## Double clicks
+
+test "a double click on Retire or Dig acts once, on Scatter twice, and quick keys all count" {
+  set_time_limit(3m)
+  tab = open_scene()
+  tab.double_click("Retire")
+  expect figures(tab) == "9 150 0"
+  tab.press("b")
+  expect figures(tab) == "10 150 0"
+  wait(1s)
+  tab.double_click("Dig")
+  expect figures(tab) == "11 150 0"
+  tab.double_click("Scatter")
+  expect figures(tab) == "11 162 0"
+  tab.click("Retire")
+  wait(1s)
+  tab.click("Retire")
+  expect figures(tab) == "9 162 0"
+  tab.press("r")
+  tab.press("r")
+  expect figures(tab) == "7 162 0"
+  tab.press("enter")
+  tab.press("space")
+  tab.press("enter")
+  expect tab.is_focused("Retire") and figures(tab) == "4 162 0"
+}

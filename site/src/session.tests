@@ -284,6 +284,35 @@ test "a second click on a nut beside a keeper's head doesn't retire the keeper" 
 
 // ## Double clicks
 
+type Hand = mouse | finger
+
+// Clicks or taps whatever is at this pixel. While the guide is open, it has the whole window.
+fn Hand.strike(self, tab: BrowserTab, pixel: Vec2) {
+  target = css(if tab.count(css("dialog")) == 1 { "dialog" } else { "main" })
+  box = tab.bounding_box(target)
+  (x, y) = (F64(pixel.x) - box.x, F64(pixel.y) - box.y)
+  if self == :finger {
+    tab.finger_down(target, x, y)
+    tab.finger_up()
+  } else {
+    tab.point_at(target, x, y)
+    tab.pointer_down()
+    tab.pointer_up()
+  }
+}
+
+fn Hand.open(self) -> BrowserTab {
+  tab = open_undrawn(has_touch_screen: self == :finger)
+  tab.resize(1000, 592)
+  wait(1s)
+  tab
+}
+
+fn middle_of(tab: BrowserTab, target: Str) -> Vec2 {
+  box = tab.bounding_box(target)
+  vec2(F32(box.x + box.width / 2.0), F32(box.y + box.height / 2.0))
+}
+
 test "a double click on Retire or Dig acts once, on Scatter twice, and quick keys all count" {
   set_time_limit(3m)
   tab = open_scene()
@@ -307,4 +336,85 @@ test "a double click on Retire or Dig acts once, on Scatter twice, and quick key
   tab.press("space")
   tab.press("enter")
   expect tab.is_focused("Retire") and figures(tab) == "4 162 0"
+}
+
+test "a double click or tap on any control but Scatter does just what a single one does" {
+  set_time_limit(8m)
+  hand = each(Hand.mouse, Hand.finger)
+  (once, twice) = (hand.open(), hand.open())
+  scatter = once.bounding_box("Scatter")
+  for box in once.bounding_boxes(css("button, nav label, nav input")) {
+    if box == scatter { continue }
+    pixel = vec2(F32(box.x + box.width / 2.0), F32(box.y + box.height / 2.0))
+    for tab in [once, twice] { hand.strike(tab, pixel) }
+    hand.strike(twice, pixel + vec2(3, 0))
+    expect (pixel, twice.screen()) == (pixel, once.screen())
+    for tab in [once, twice] { tab.press("escape") }
+    wait(600ms)
+  }
+}
+
+test "the second click doesn't reach what the first one uncovers" {
+  set_time_limit(8m)
+  hand = each(Hand.mouse, Hand.finger)
+  tab = hand.open()
+  tab.press("p")
+  before = tab.screen()
+  for closer in ["Back to the clearing", "outside", "Dismiss"] {
+    tab.press(if closer == "Dismiss" { "b" } else { "?" })
+    if closer == "Back to the clearing" { tab.focus(closer) }
+    pixel = if closer == "outside" { vec2(960, 400) } else { middle_of(tab, closer) }
+    hand.strike(tab, pixel)
+    wait(400ms)
+    hand.strike(tab, pixel)
+    expect (closer, tab.screen()) == (closer, before)
+    wait(600ms)
+  }
+}
+
+test "two clicks are a double just if they're within half a second and 10 pixels" {
+  set_time_limit(8m)
+  hand = each(Hand.mouse, Hand.finger)
+  tab = hand.open()
+  var burrows = 10
+  for (gap, shift, retired) in [(480ms, 9, 1), (520ms, 0, 2), (0ms, 11, 2)] {
+    pixel = middle_of(tab, "Retire")
+    hand.strike(tab, pixel)
+    wait(gap)
+    hand.strike(tab, pixel + vec2(F32(shift), 0))
+    burrows -= retired
+    expect figures(tab) == "{burrows} 150 0"
+    wait(600ms)
+  }
+
+  // Here a unit of the clearing is two pixels, and these nuts lie about 12 pixels apart.
+  tab.reload()
+  tab.click("Life goes on")
+  wait(1s)
+  hand.strike(tab, vec2(500, 544))
+  hand.strike(tab, vec2(512, 544))
+  wait(20s)
+  expect figures(tab) == "10 148 2"
+}
+
+test "a double click acts twice only if both clicks scatter" {
+  set_time_limit(5m)
+  hand = each(Hand.mouse, Hand.finger)
+  tab = hand.open()
+  scatter = tab.bounding_box("Scatter")
+  edge = vec2(F32(scatter.x + scatter.width / 2.0), F32(scatter.y))
+
+  // Retire is just above Scatter, and the wheel begins 176 pixels from the middle.
+  for (first, second, after) in [
+    (vec2(500, 296), vec2(503, 296), "10 162 0"),
+    (vec2(672, 296), vec2(680, 296), "10 168 0"),
+    (vec2(680, 296), vec2(672, 296), "11 168 0"),
+    (edge + vec2(0, 2), edge - vec2(0, 7.5), "11 174 0"),
+    (edge - vec2(0, 7.5), edge + vec2(0, 2), "10 174 0"),
+  ] {
+    hand.strike(tab, first)
+    hand.strike(tab, second)
+    expect figures(tab) == after
+    wait(600ms)
+  }
 }

@@ -30,9 +30,11 @@ fn await_runner(tab: BrowserTab) {
   expect becomes_true(10s, () => { tab.count(css(".ways")) + tab.count(css(".result")) == 1 })
 }
 
+// A fast runner can arrive so soon that the next click would make a double.
 pub fn hop(tab: BrowserTab, times: Int = 1) {
   for _ in 0..times {
     tab.click("Hop")
+    wait(600ms)
     await_runner(tab)
   }
 }
@@ -191,7 +193,11 @@ test "picking, Hop, Again and Repair set a paused world going, and nothing else 
   tab = open_lesson()
   tab.click("Pause")
   click_at(tab, vec2(0, 0))
-  for label in ["Hop", "Again", "Choose", "Lesson", "Lesson"] { tab.click(label) }
+  for label in ["Hop", "Again", "Choose", "Lesson", "Lesson"] {
+    wait(600ms)
+    tab.click(label)
+  }
+
   expect is_paused(tab)
   for at in [door(12), door(250)] {
     click_at(tab, at)

@@ -101,7 +101,7 @@ pub view Controls() {
 }
 
 view DeedButton(deed: Deed, label: Str, tip: Str, children: view()) {
-  <button class="deed" aria-label={label} on.click={obey(:deed(deed))}>
+  <button class="deed" aria-label={label} data-deed={deed.name} on.click={obey(:deed(deed))}>
     children()
     <span>{label} <small>{tip}</small></span>
   </button>

@@ -105,7 +105,11 @@ test "every held key acts as one press, except that N and the arrows act on each
 test "the last keeper stays, and the page says why" {
   set_time_limit(3m)
   tab = open_undrawn()
-  for _ in 0..10 { tab.click("Retire") }
+  for _ in 0..10 {
+    wait(600ms)
+    tab.click("Retire")
+  }
+
   expect figures(tab) == "1 150 0" and tab.is_visible("The last keeper has to stay.")
 }
 

@@ -19,3 +19,20 @@ pub fn Press.new(start: Mark) -> Press { Press { start } }
 pub fn Press.follow(edit self, now: Mark) {
   @is_tap = @is_tap and now.is_near(@start) and now.is_soon_after(@start)
 }
+
+data Click { mark: Mark, scatters: Bool }
+
+// The last click or tap that counted, wherever on the page it was.
+pub type Clicks { last: Click? = none }
+
+pub fn Clicks.new() -> Clicks { Clicks {} }
+
+// Returns false for the second click of a double, unless both of them scatter.
+pub fn Clicks.admit(edit self, mark: Mark, scatters: Bool) -> Bool {
+  if @last is some(first) and mark.is_near(first.mark) and mark.is_soon_after(first.mark) {
+    if not (first.scatters and scatters) { return false }
+  }
+
+  @last = Click { mark, scatters }
+  true
+}

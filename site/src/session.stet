@@ -5,7 +5,7 @@ import ./chimes
 import ./deeds { Deed }
 import ./layout
 import ./lesson { Request }
-import ./presses { Mark, Press }
+import ./presses { Clicks, Mark, Press }
 import ./touch { Intent }
 import ./wheel { Hue }
 import ./whims { Whims }
@@ -23,13 +23,6 @@ const cursor_step: F32 = 3
 // It's a cursor if the arrow keys put it there, and then the page has to draw it.
 pub data Pointer { uv: Vec2, at: Vec2, is_cursor: Bool = false }
 
-// `time` is in milliseconds, on the viewer's clock and not the world's.
-data Click { at: Vec2, time: F64 }
-
-fn Click.doubles(self, first: Click) -> Bool {
-  @time - first.time < 500.0 and (@at - first.at).length() < 10
-}
-
 pub table Pace | label: Str | rate: F32 {
   paused       | "Pause"    | 0
   slow         | "Slow"     | 0.35
@@ -45,7 +38,7 @@ pub var pointer: Pointer? = none
 pub var has_whims = true
 pub var window = window_size()
 var pressed = Map<Int, Press>()
-var last_click: Click? = none
+var clicks = Clicks()
 var whims = Whims()
 var unspent_seconds: F32 = step_seconds / 4
 
@@ -80,7 +73,6 @@ pub fn teach(request: Request) {
 }
 
 fn act(wanted: Intent) {
-  if wanted == :no_pick { return }
   if wanted.is_refused() and wanted.hint(@world.ring) is some(reason) {
     toasts.show("{reason}.", duration: 3s)
     return
@@ -96,12 +88,14 @@ fn set_going() {
   if @pace == :paused { @pace = :normal }
 }
 
-// Only scattering is done twice by a double click. Any other deed changes what's under the pointer.
+// Whether a click or a tap counts. The clearing and the controls both ask, since a double click may
+// start on one and end on the other.
+pub fn admit(mark: Mark, scatters: Bool) -> Bool { @clicks.admit(mark, scatters) }
+
 pub fn click(time: F64) {
-  now = Click { at: @pointer?.at else return, time }
-  if @last_click is some(first) and now.doubles(first) { return }
-  @last_click = if @intent is :scatter(_) | :no_pick { none } else { now }
-  act(@intent)
+  seen = @pointer else return
+  if @intent == :no_pick { return }
+  if admit(Mark { pixel: seen.uv * window_size(), time }, @intent is :scatter(_)) { act(@intent) }
 }
 
 pub fn point(event: PointerEvent) {
@@ -112,7 +106,7 @@ pub fn point(event: PointerEvent) {
   if edit @pressed.get(event.id) is some(held) { held.follow(mark_of(event)) }
 }
 
-fn mark_of(event: PointerEvent) -> Mark {
+pub fn mark_of(event: PointerEvent) -> Mark {
   Mark { pixel: vec2(F32(event.client_x), F32(event.client_y)), time: event.time_stamp }
 }
 

@@ -53,6 +53,20 @@ test "a keeper isn't brought back on top of a newcomer, and the page says why" {
   expect is_paused(tab) and figures(tab) == "10 150 0"
 }
 
+test "life doesn't dig where Sky was, so whoever retired last comes back 35 seconds later" {
+  set_time_limit(8m)
+  tab = open_scene()
+  for seconds in 1..=10 {
+    tab.reload()
+    wait(1s * seconds)
+    click_at(tab, door(196))
+    expect latest_news(tab)[0] == "Sky retired"
+    wait(35s)
+    tab.press("b")
+    expect (seconds, latest_news(tab)[0].ends_with("came back")) == (seconds, true)
+  }
+}
+
 test "the card follows a keeper who comes back, and who still knows its shortcuts" {
   set_time_limit(5m)
   tab = open_lesson()

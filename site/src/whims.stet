@@ -2,6 +2,8 @@
 // and go. It holds still for a lesson.
 import ./deeds { Deed }
 import ./layout
+import ./ring { Ring }
+import ./wheel { apart }
 import ./world { World }
 
 // Each field is the number of seconds until the next of its kind.
@@ -18,8 +20,24 @@ pub fn Whims.stand_back(edit self) {
   @search = max(@search, 5)
 }
 
+spec fn can_bring_back(ring: Ring) -> Bool {
+  ring.retiree is some(left)
+    and every burrow, _ in ring.burrows { apart(burrow, left.burrow) >= 15 }
+}
+
 pub fn Whims.step(edit self, edit world: World, seconds: F32) {
   claim if (old world.lesson) is not none { identical(world, old world) }
+
+  // Life never digs less than 15 degrees from the keeper who's remembered.
+  claim if (old world.ring.retiree) is some(left) {
+    every burrow, _ in world.ring.burrows {
+      (old world.ring.burrows).has(burrow) or apart(burrow, left.burrow) >= 15
+    }
+  }
+
+  // It never spoils Bring back, though it may retire someone else, who is then the one to come
+  // back.
+  claim if can_bring_back(old world.ring) { can_bring_back(world.ring) }
 
   if world.lesson is not none { return }
 

@@ -44,3 +44,35 @@ test "a keeper who retired by itself can be brought back, however long ago that 
   world.bring_back()
   expect world.ring.burrows.size == 20 and world.ring.burrows[gone] == before[gone]
 }
+
+test "life digs all around the keeper who's remembered, but leaves it room to come back" (
+  gone: Hue,
+  seed: u16,
+) {
+  var world = World([gone, wheel.turned(gone, 180)], [], seed: seed), whims = Whims()
+  world.retire(gone)
+  var digs = 0
+  for _ in 0..30 {
+    before = copy world.ring
+    whims.step(edit world, 30)
+    if world.ring.burrows.size > before.burrows.size { digs += 1 }
+    expect Deed.bring_back.somewhere(edit world) == :bring_back
+  }
+
+  expect digs >= 8
+}
+
+test "if the only room is the remembered keeper's, life doesn't dig, though the viewer may" (
+  seed: u16,
+) {
+  // Thirteen burrows leave no room, and few enough for life to want more.
+  burrows: List<Hue> = List.filled_by(13, k => k * 28)
+  var world = World(burrows, [], seed: seed), whims = Whims()
+  world.retire(196)
+  whims.step(edit world, 11)
+  expect world.ring.burrows.size == if world.ring.retiree?.burrow == 196 { 12 } else { 11 }
+
+  world = World(burrows, [], seed: seed)
+  world.retire(196)
+  expect Deed.dig.somewhere(edit world) is :dig(183..=209)
+}

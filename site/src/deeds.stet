@@ -1,5 +1,6 @@
 // The five things that can be done to the ring, for when nobody has pointed at where.
 import ./layout
+import ./ring { elbow_room }
 import ./touch { Intent }
 import ./wheel { Hue, apart }
 import ./world { World, most_nuts }
@@ -7,9 +8,10 @@ import ./world { World, most_nuts }
 pub type Deed = dig | retire | bring_back | scatter | search
 
 // Chooses a place at random, from those where the deed can be done. Bringing back has only one.
-pub fn Deed.somewhere(self, edit world: World) -> Intent {
+// A dig leaves room for a burrow at `spared`.
+pub fn Deed.somewhere(self, edit world: World, spared: Hue? = none) -> Intent {
   match self {
-    :dig => :dig(site_to_dig(edit world) else return :crowded)
+    :dig => :dig(site_to_dig(edit world, spared) else return :crowded)
     :retire if world.ring.burrows.size == 1 => :last_burrow
     :retire => :retire(world.luck.choice(world.ring.burrows.keys()) else return :nothing)
     :bring_back => {
@@ -27,8 +29,11 @@ pub fn Deed.somewhere(self, edit world: World) -> Intent {
 }
 
 // The roomiest of three sites, so that a keeper with a long arc is likely to get help.
-fn site_to_dig(edit world: World) -> Hue? {
-  sites = List.filled_by(wheel.degrees, hue => hue).filter(hue => world.ring.has_room_at(hue))
+fn site_to_dig(edit world: World, spared: Hue?) -> Hue? {
+  sites = List.filled_by(wheel.degrees, hue => hue).filter(hue => {
+    world.ring.has_room_at(hue) and not (spared is some(burrow) and apart(hue, burrow) < elbow_room)
+  })
+
   world.luck.sample(sites, min(3, sites.size))
     .max_by(site => apart(site, world.ring.nearest_burrow(site)))
 }

@@ -23,7 +23,7 @@ pub view Guide() {
       </p>
       <p>
         "Bring back undoes the latest retirement, once. The keeper opens its old burrow, takes back its "
-        "nuts and knows the shortcuts that it left with, unless someone has since dug too near."
+        "nuts and knows the shortcuts that it left with, unless you have since dug too near."
       </p>
       <ul>
         <li class="search">"A search, in the color that it's looking for"</li>

@@ -54,7 +54,8 @@ pub fn Whims.step(edit self, edit world: World, seconds: F32) {
 
   if is_due(edit @upheaval, seconds) {
     @upheaval = 16 + world.chance() * 10
-    reshaping(edit world).somewhere(edit world).carry_out(edit world)
+    remembered = world.ring.retiree?.burrow
+    reshaping(edit world).somewhere(edit world, spared: remembered).carry_out(edit world)
   }
 }
 

@@ -235,6 +235,10 @@ pub fn World.is_spoken_for(self, nut: NutId) -> Bool {
 pub fn World.chance(edit self) -> F32 { F32(@luck.float()) }
 
 pub fn World.step(edit self) {
+  // Time alone opens or closes no burrow, and doesn't change who's remembered.
+  claim every hue: Hue { @ring.burrows.has(hue) == (old @ring.burrows).has(hue) }
+  claim @ring.retiree == old @ring.retiree
+
   @time += step_seconds
   @mounds.step(@ring, step_seconds)
   @threads.step(@ring, step_seconds)

@@ -1,4 +1,5 @@
 # Reviews
+The bugs and questions in the two reviews of 2027-01-09 have been settled. README.md gives three of them as limits, and a pinch still doesn't zoom. The rest are fixed.
 
 ## 2027-01-09, at 3ff090f
 Three bugs, all in the page's controls. I found none in the ledger, the runners or the lesson.

@@ -232,12 +232,6 @@ test "a finger slides to an exact color while a lesson is choosing" {
 
 // ## Touching a nut again
 
-fn click_pixel(tab: BrowserTab, x: F64, y: F64) {
-  tab.point_at(css("canvas"), x, y)
-  tab.pointer_down()
-  tab.pointer_up()
-}
-
 // A lesson is the only way to read a nut's color.
 fn nut_hint(tab: BrowserTab) -> Text {
   tab.press("l")
@@ -252,10 +246,10 @@ test "a nut that's being sought refuses a second click, and the world stays paus
   set_time_limit(3m)
   tab = open_scene()
   expect nut_hint(tab) == "Pick this nut's color, 169°"
-  click_pixel(tab, 500.0, 544.0)
+  Hand.mouse.strike(tab, vec2(500, 544))
   tab.press("p")
   wait(1s)
-  click_pixel(tab, 500.0, 544.0)
+  Hand.mouse.strike(tab, vec2(500, 544))
   expect tab.texts(css(".hint")) == ["This nut is already being sought"]
   expect tab.is_visible("This nut is already being sought.") and is_paused(tab)
   tab.press("p")
@@ -271,9 +265,9 @@ test "a second click on a nut beside a keeper's head doesn't retire the keeper" 
   wait(2m)
   tab.point_at(css("canvas"), 531.0, 64.0)
   expect tab.texts(css(".hint")) == ["Search for this nut"]
-  click_pixel(tab, 531.0, 64.0)
+  Hand.mouse.strike(tab, vec2(531, 64))
   wait(1s)
-  click_pixel(tab, 531.0, 64.0)
+  Hand.mouse.strike(tab, vec2(531, 64))
   wait(20s)
   expect figures(tab) == "10 399 1"
 

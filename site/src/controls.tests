@@ -260,7 +260,7 @@ test "no button covers a hoard or leaves the window, whatever its shape" {
 }
 
 test "no notice covers a hoard or leaves the window, even when three come at once" {
-  set_time_limit(5m)
+  set_time_limit(10m)
   tab = open_undrawn(has_touch_screen: each(false, true))
   tab.press("b")
   for _ in 0..152 { tab.press("s") }

@@ -366,6 +366,20 @@ test "the second click doesn't reach what the first one uncovers" {
   }
 }
 
+test "even the slowest and widest double click leaves the guide open, and a later click closes it" {
+  set_time_limit(5m)
+  hand = each(Hand.mouse, Hand.finger)
+  tab = hand.open()
+  pixel = middle_of(tab, "How it works")
+  hand.strike(tab, pixel)
+  wait(480ms)
+  hand.strike(tab, pixel + vec2(7, 7))
+  expect tab.count(css("dialog")) == 1
+  wait(600ms)
+  hand.strike(tab, pixel)
+  expect tab.count(css("dialog")) == 0
+}
+
 test "two clicks are a double just if they're within half a second and 10 pixels" {
   set_time_limit(8m)
   hand = each(Hand.mouse, Hand.finger)

@@ -2,16 +2,15 @@ import shading { vec2 }
 import test_tabs { css, open_tab, wait }
 import ./art/forest
 import ./layout { door, place }
-import ./looking {
-  click_at, look, look_across, look_along, look_around, open_clearing, point_at, watch,
-}
+import ./helpers/looking { look, look_across, look_along, look_around, open_drawn, watch }
+import ./helpers/viewer { click_at, point_at }
 import ./world { World }
 
 with test_tabs
 
 test "the wheel runs clockwise from red through green to blue, on dark moss" {
   set_time_limit(3m)
-  tab = open_clearing()
+  tab = open_drawn()
   expect look(tab, place(0, 98)).is_red()
   expect look(tab, place(135, 98)).is_green()
   expect look(tab, place(240, 98)).is_blue()
@@ -21,7 +20,7 @@ test "the wheel runs clockwise from red through green to blue, on dark moss" {
 
 test "a mound's doorway is lit in its color, and its arc's ribbon leads up to it" {
   set_time_limit(3m)
-  tab = open_clearing()
+  tab = open_drawn()
   expect look(tab, door(12) + vec2(0, 3)).is_red()
   expect look(tab, door(118) + vec2(0, 3)).is_green()
 
@@ -35,14 +34,14 @@ test "a mound's doorway is lit in its color, and its arc's ribbon leads up to it
 
 test "a keeper sits on each mound" {
   set_time_limit(3m)
-  tab = open_clearing()
+  tab = open_drawn()
   expect look(tab, door(222) + vec2(-2, -10.5)).is_fur()
   expect look(tab, door(150) + vec2(2, -10.5)).is_fur()
 }
 
 test "nuts are hoarded in their own colors behind the burrows, with bare ground between" {
   set_time_limit(3m)
-  tab = open_clearing()
+  tab = open_drawn()
   expect look_around(tab, place(10, 124)).any(seen => seen.is_red())
   expect look_around(tab, place(222, 124)).any(seen => seen.is_blue())
   expect look_around(tab, place(232, 124)).all(seen => seen.brightness() < 110)
@@ -50,7 +49,7 @@ test "nuts are hoarded in their own colors behind the burrows, with bare ground 
 
 test "a faint thread follows each shortcut" {
   set_time_limit(3m)
-  tab = open_clearing()
+  tab = open_drawn()
 
   // A quarter of the way around from 12 is 102, whose keeper is at 118.
   on_thread = door(12).mix(door(118), 0.2)
@@ -59,7 +58,7 @@ test "a faint thread follows each shortcut" {
 
 test "leaves and fireflies stand out from the dark floor of the forest" {
   set_time_limit(3m)
-  tab = open_clearing()
+  tab = open_drawn()
   greens = List.filled_by(12, k => look(tab, vec2(165 + F32(k) * 2, 8)).g)
   expect greens.any(green => green > 75) and greens.any(green => green < 45)
 
@@ -70,7 +69,7 @@ test "leaves and fireflies stand out from the dark floor of the forest" {
 
 test "digging makes a burrow and a hoard, where the hint said that it would" {
   set_time_limit(3m)
-  tab = open_clearing()
+  tab = open_drawn()
   point_at(tab, door(242))
   expect tab.texts(css(".hint")) == ["Dig here, and take 8 nuts from Indigo"]
 
@@ -82,7 +81,7 @@ test "digging makes a burrow and a hoard, where the hint said that it would" {
 
 test "a retired keeper trots away, and leaves a dark ruin with no nuts leading up to it" {
   set_time_limit(3m)
-  tab = open_clearing()
+  tab = open_drawn()
   expect look_around(tab, place(216, 124)).any(seen => seen.is_blue())
   click_at(tab, door(222))
   watch(tab, 2s)
@@ -96,7 +95,7 @@ test "a retired keeper trots away, and leaves a dark ruin with no nuts leading u
 
 test "a keeper who comes back sits on its mound again, with its nuts leading up to it" {
   set_time_limit(3m)
-  tab = open_clearing()
+  tab = open_drawn()
   click_at(tab, door(222))
   watch(tab, 5s)
   tab.press("b")
@@ -107,7 +106,7 @@ test "a keeper who comes back sits on its mound again, with its nuts leading up 
 
 test "a shortcut to a ruin is dashed in red, until it's repaired" {
   set_time_limit(3m)
-  tab = open_clearing()
+  tab = open_drawn()
   click_at(tab, door(222))
   watch(tab, 1s)
   dashes = look_along(tab, door(118), door(222), 12)
@@ -124,7 +123,7 @@ fn run_twin(edit twin: World, tenths: Int) {
 
 test "scattered nuts land in the clearing, and runners come for them" {
   set_time_limit(3m)
-  tab = open_clearing()
+  tab = open_drawn()
   var twin = session.first_world()
   click_at(tab, vec2(0, 0))
   twin.scatter(vec2(0, 0), 6)
@@ -142,7 +141,7 @@ test "scattered nuts land in the clearing, and runners come for them" {
 
 test "a search draws bright chords, which fade and leave a flower" {
   set_time_limit(3m)
-  tab = open_clearing()
+  tab = open_drawn()
   var twin = session.first_world()
   sought = twin.nuts.bodies[1]
   click_at(tab, sought.at)
@@ -162,7 +161,7 @@ test "a search draws bright chords, which fade and leave a flower" {
 
 test "a ripple spreads from a new burrow, and passes" {
   set_time_limit(3m)
-  tab = open_clearing()
+  tab = open_drawn()
   ray = List.filled_by(9, k => place(87, 107 + F32(k)))
   expect ray.all(at => look(tab, at).brightness() < 120)
   click_at(tab, door(95))
@@ -176,7 +175,7 @@ test "a ripple spreads from a new burrow, and passes" {
 
 test "the almanac counts the ring, and says what moved" {
   set_time_limit(3m)
-  tab = open_clearing()
+  tab = open_drawn()
   expect tab.texts(css("dd")) == ["10", "150", "0", "0"] and tab.count(css("li")) == 0
 
   click_at(tab, door(242))
@@ -196,7 +195,7 @@ test "the almanac counts the ring, and says what moved" {
 
 test "hovering shows a ghost of the burrow, and brightens only the nuts that would move" {
   set_time_limit(3m)
-  tab = open_clearing()
+  tab = open_drawn()
   nuts = session.first_world().nuts.bodies.values()
   leaving = nuts.first_where(body => 222 < body.hue <= 230) else panic("no nut would leave")
   staying = nuts.first_where(body => 255 < body.hue <= 262) else panic("no nut would stay")
@@ -212,7 +211,7 @@ test "hovering shows a ghost of the burrow, and brightens only the nuts that wou
 
 test "a shortcut that a new burrow has outdated is dashed in white" {
   set_time_limit(3m)
-  tab = open_clearing()
+  tab = open_drawn()
 
   // Halfway around from 262 is 82, whose keeper was at 118.
   click_at(tab, door(90))
@@ -223,7 +222,7 @@ test "a shortcut that a new burrow has outdated is dashed in white" {
 
 test "a beacon closes in on a nut that's sought" {
   set_time_limit(3m)
-  tab = open_clearing()
+  tab = open_drawn()
   nuts = session.first_world().nuts.bodies.values()
   sought = nuts.max_by(body => body.at.x) else panic("there are no nuts")
   beside = List.filled_by(10, k => sought.at + vec2(3.5 + F32(k) / 2, 0))
@@ -236,7 +235,7 @@ test "a beacon closes in on a nut that's sought" {
 
 test "the world is still there after the GPU has been taken away" {
   set_time_limit(3m)
-  tab = open_clearing()
+  tab = open_drawn()
   click_at(tab, door(242))
   tab.lose_gpu(missing_for: 1s)
   watch(tab, 8s)
@@ -252,7 +251,7 @@ test "a browser without a GPU is told so" {
 
 test "a lesson shows its runner, its color and its ways, and keeps its chords lit until it closes" {
   set_time_limit(5m)
-  tab = open_clearing()
+  tab = open_drawn()
   (on_half, on_quarter) = (door(12).mix(door(196), 0.4), door(12).mix(door(118), 0.8))
   (on_runner, on_mark) = (door(12) + vec2(6, -1), place(250, 100))
   expect not look(tab, on_runner).is_fur() and look(tab, on_mark).r < 150

@@ -1,22 +1,10 @@
 import shading { Vec2, vec2 }
 import test_tabs { BrowserTab, becomes_true, css, wait }
-import ./controls {
-  expect_clear_in_every_window, expect_controls_clear_of_hoards, figures, hold, open_undrawn,
-}
+import ./controls { expect_clear_in_every_window, expect_controls_clear_of_hoards, figures }
 import ./layout { door }
-import ./looking { click_at, point_at }
-import ./session { steer_to }
+import ./helpers/viewer { Hand, click_at, hold, open_page, phone, steer_to, tap_at }
 
 with test_tabs
-
-// The window is the size that `click_at` expects.
-pub fn open_lesson(has_touch_screen: Bool = false) -> BrowserTab {
-  tab = open_undrawn(has_touch_screen: has_touch_screen)
-  tab.resize(1000, 592)
-  tab.click("Lesson")
-  wait(1s)
-  tab
-}
 
 // The card's lines, from top to bottom.
 pub fn card(tab: BrowserTab) -> List<Text> { tab.texts(css(".lesson p, .lesson tbody tr")) }
@@ -41,12 +29,6 @@ pub fn hop(tab: BrowserTab, times: Int = 1) {
 
 pub fn is_paused(tab: BrowserTab) -> Bool { tab.attribute("Pause", "aria-pressed") == "true" }
 
-pub fn finger_at(tab: BrowserTab, at: Vec2) {
-  pixel = vec2(195, 375) + at * (195.0 / 148.0)
-  tab.finger_down(css("canvas"), F64(pixel.x), F64(pixel.y))
-  tab.finger_up()
-}
-
 // Nothing on the card has to be scrolled to, and it's clear of the ring.
 fn expect_on_phone(tab: BrowserTab, lines: [Text]) {
   expect card(tab) == lines and not tab.overflows_horizontally(css(".words"))
@@ -60,16 +42,14 @@ fn expect_on_phone(tab: BrowserTab, lines: [Text]) {
 
 test "a finger follows a search from door to door on a phone" {
   set_time_limit(5m)
-  tab = open_undrawn(has_touch_screen: true)
-  tab.resize(390, 750)
+  tab = open_page(phone, :finger)
   tab.tap("Lesson")
-  wait(1s)
-  finger_at(tab, door(242))
-  finger_at(tab, vec2(0, 0))
+  tap_at(tab, door(242))
+  tap_at(tab, vec2(0, 0))
   expect_on_phone(tab, ["Touch a burrow to pick the starting door."])
 
-  finger_at(tab, door(150))
-  finger_at(tab, door(12))
+  tap_at(tab, door(150))
+  tap_at(tab, door(12))
   tab.tap("Hop")
   wait(1s)
   expect_on_phone(tab, [
@@ -81,7 +61,7 @@ test "a finger follows a search from door to door on a phone" {
     "Now touch the wheel or a nut, to pick a color.",
   ])
 
-  finger_at(tab, door(250))
+  tap_at(tab, door(250))
   expect_on_phone(tab, [
     "At Poppy, 238° to go to reach 250°",
     "next door Amber 36° shorter",
@@ -123,7 +103,8 @@ test "a finger follows a search from door to door on a phone" {
 
 test "the card marks a ruin, counts the dead end, and shows the last result beside a rerun" {
   set_time_limit(5m)
-  tab = open_lesson()
+  tab = open_page()
+  tab.click("Lesson")
   tab.click("Fast")
   pick(tab, door(12), door(250))
   hop(tab, times: 3)
@@ -150,7 +131,8 @@ test "the card marks a ruin, counts the dead end, and shows the last result besi
 
 test "a nut lends its color, and the card follows the ring" {
   set_time_limit(5m)
-  tab = open_lesson()
+  tab = open_page()
+  tab.click("Lesson")
   nuts = session.first_world().nuts.bodies.values()
   for (color, first_line) in [(118, "106"), (116, "104"), (119, "107")] {
     nut = nuts.first_where(body => body.hue == color) else panic("no nut has that color")
@@ -169,7 +151,8 @@ test "a nut lends its color, and the card follows the ring" {
 
 test "the arrows and Enter choose, with hints, while the old keys still work" {
   set_time_limit(5m)
-  tab = open_lesson()
+  tab = open_page()
+  tab.click("Lesson")
   steer_to(tab, 7, -33)
   expect tab.texts(css(".hint")) == ["Start at Poppy's door"]
   tab.press("enter")
@@ -190,7 +173,8 @@ test "the arrows and Enter choose, with hints, while the old keys still work" {
 
 test "picking, Hop, Again and Repair set a paused world going, and nothing else on the card does" {
   set_time_limit(5m)
-  tab = open_lesson()
+  tab = open_page()
+  tab.click("Lesson")
   tab.click("Pause")
   click_at(tab, vec2(0, 0))
   for label in ["Hop", "Again", "Choose", "Lesson", "Lesson"] {
@@ -214,8 +198,7 @@ test "picking, Hop, Again and Repair set a paused world going, and nothing else 
 
 test "life waits for a lesson, held keys act once, and closing in the middle of a hop frees it" {
   set_time_limit(8m)
-  tab = open_undrawn()
-  tab.resize(1000, 592)
+  tab = open_page()
   tab.click("Life goes on")
   hold(tab, "l", 11)
   tab.click("Fast")
@@ -245,7 +228,8 @@ test "life waits for a lesson, held keys act once, and closing in the middle of 
 
 test "neither the card nor its buttons cover a hoard or leave the window, whatever its shape" {
   set_time_limit(8m)
-  tab = open_lesson(has_touch_screen: each(false, true))
+  tab = open_page(hand: each(Hand.mouse, Hand.finger))
+  tab.click("Lesson")
   pick(tab, door(222), door(250))
   hop(tab)
   tab.click("Again")

@@ -1,26 +1,15 @@
 import shading { vec2 }
-import test_tabs { BrowserTab, css, open_blank_tab, wait }
-import ./layout
+import test_tabs { BrowserTab, css, wait }
+import ./helpers/viewer { Hand, Screen, hold, open_page, point_at }
 
 with test_tabs
-
-pub fn open_undrawn(has_touch_screen: Bool = false) -> BrowserTab {
-  tab = open_blank_tab()
-  if has_touch_screen { tab.add_touch_screen() }
-  tab.add_gpu()
-  tab.set_gpu_drawing(false)
-  tab.set_frame_rate(5)
-  tab.visit("/")
-  tab.click("Life goes on")
-  tab
-}
 
 // The numbers of burrows, nuts kept and nuts planted.
 pub fn figures(tab: BrowserTab) -> Text { tab.texts(css("dd"))[..3].join(" ") }
 
 test "each button does its deed somewhere, and so does its key" {
   set_time_limit(3m)
-  tab = open_undrawn()
+  tab = open_page()
   tab.click("Dig")
   tab.press("d")
   expect figures(tab) == "12 150 0"
@@ -37,15 +26,9 @@ test "each button does its deed somewhere, and so does its key" {
   expect figures(tab) == "10 160 2"
 }
 
-pub fn hold(tab: BrowserTab, key: Str, repeats: Int) {
-  tab.key_down(key)
-  for _ in 0..repeats { tab.key_repeat(key) }
-  tab.key_up(key)
-}
-
 test "holding R or D acts once, and quick presses all count" {
   set_time_limit(3m)
-  tab = open_undrawn()
+  tab = open_page()
   hold(tab, "r", 12)
   expect figures(tab) == "9 150 0"
   tab.press("r")
@@ -57,7 +40,7 @@ test "holding R or D acts once, and quick presses all count" {
 
 test "holding P pauses once, and holding S searches once" {
   set_time_limit(3m)
-  tab = open_undrawn()
+  tab = open_page()
   hold(tab, "p", 1)
   expect tab.attribute("Pause", "aria-pressed") == "true"
   hold(tab, "s", 30)
@@ -67,7 +50,7 @@ test "holding P pauses once, and holding S searches once" {
 
 test "an arrow and N go on repeating while they're held" {
   set_time_limit(3m)
-  tab = open_undrawn()
+  tab = open_page()
   hold(tab, "right", 32)
   expect tab.texts(css(".hint")) == ["Dig here, and take 8 nuts from Fern"]
   hold(tab, "n", 9)
@@ -83,7 +66,7 @@ fn effects(tab: BrowserTab) -> Text {
 
 test "every held key acts as one press, except that N and the arrows act on each repeat" {
   set_time_limit(5m)
-  (held, tapped) = (open_undrawn(), open_undrawn())
+  (held, tapped) = (open_page(), open_page())
   for k, command in commands {
     // An odd number of repeats would undo a toggle.
     (key, repeats) = (command.keys, k % 3 * 2 + 1)
@@ -104,7 +87,7 @@ test "every held key acts as one press, except that N and the arrows act on each
 
 test "the last keeper stays, and the page says why" {
   set_time_limit(3m)
-  tab = open_undrawn()
+  tab = open_page()
   for _ in 0..10 {
     wait(600ms)
     tab.click("Retire")
@@ -115,7 +98,7 @@ test "the last keeper stays, and the page says why" {
 
 test "a search waits while the world is paused, and is soon over when it's fast" {
   set_time_limit(3m)
-  tab = open_undrawn()
+  tab = open_page()
   tab.click("Search")
   tab.press("p")
   wait(20s)
@@ -128,7 +111,7 @@ test "a search waits while the world is paused, and is soon over when it's fast"
 
 test "a search takes longer when it's slow, and a deed sets a paused world going" {
   set_time_limit(3m)
-  tab = open_undrawn()
+  tab = open_page()
   tab.click("Pause")
   tab.click("Search")
   expect tab.attribute("Play", "aria-pressed") == "true"
@@ -143,7 +126,7 @@ test "a search takes longer when it's slow, and a deed sets a paused world going
 
 test "things happen by themselves only while the switch is on" {
   set_time_limit(3m)
-  tab = open_undrawn()
+  tab = open_page()
   wait(15s)
   expect figures(tab) == "10 150 0"
 
@@ -155,7 +138,7 @@ test "things happen by themselves only while the switch is on" {
 
 test "the guide gives the rules and the keys, and closes again" {
   set_time_limit(3m)
-  tab = open_undrawn()
+  tab = open_page()
   tab.click("How it works")
   expect tab.has_text(css("dialog"), "the first burrow at or after its color")
   expect tab.has_text(css("dialog"), "Scatter nuts")
@@ -171,7 +154,7 @@ test "the guide gives the rules and the keys, and closes again" {
 
 test "chimes are off until they're asked for, and the world goes on while they play" {
   set_time_limit(3m)
-  tab = open_undrawn()
+  tab = open_page()
   expect tab.attribute("Chimes", "aria-pressed") == "false"
   tab.click("Chimes")
   tab.click("Search")
@@ -181,23 +164,20 @@ test "chimes are off until they're asked for, and the world goes on while they p
 
 test "a press that began on a button does nothing where it's let go" {
   set_time_limit(3m)
-  tab = open_undrawn()
-  tab.resize(1000, 592)
+  tab = open_page()
   tab.hover("Dig")
   tab.pointer_down()
-  tab.point_at(css("canvas"), 500.0, 296.0)
+  point_at(tab, vec2(0, 0))
   tab.pointer_up()
   expect figures(tab) == "10 150 0"
 }
 
 test "a tap shows the hint while the finger is down, and acts when it's lifted" {
   set_time_limit(3m)
-  tab = open_undrawn(has_touch_screen: true)
-  tab.resize(370, 800)
-  wait(2s)
+  tab = open_page(Screen(370, 800), :finger)
 
   // In a window this narrow, the ring's radius is 125 pixels. This is its rightmost point.
-  tab.finger_down(css("canvas"), 310.0, 400.0)
+  Hand.finger.put_down(tab, vec2(310, 400))
   expect tab.texts(css(".hint")) == ["Dig here, and take 8 nuts from Fern"]
   expect figures(tab) == "10 150 0"
   tab.finger_up()
@@ -206,8 +186,7 @@ test "a tap shows the hint while the finger is down, and acts when it's lifted" 
 
 test "the controls fit on a phone" {
   set_time_limit(3m)
-  tab = open_undrawn()
-  tab.resize(360, 700)
+  tab = open_page(Screen(360, 700))
   expect not tab.overflows_horizontally(css("main"))
   box = tab.bounding_box(css("nav"))
   expect box.y > 350.0 + 170.0 and box.y + box.height <= 700.0
@@ -216,8 +195,8 @@ test "the controls fit on a phone" {
 // The farthest hollow is 138.5 from the middle, and a nut's radius is under 2.5.
 pub fn expect_controls_clear_of_hoards(tab: BrowserTab, width: Int, height: Int) {
   tab.resize(width, height)
-  window = vec2(F32(width), F32(height))
-  reach = 141 * window.y / layout.camera(window).size.y
+  screen = Screen(width, height)
+  (window, reach) = (screen.size(), 141 * screen.scale)
   for box in tab.bounding_boxes(css("button, nav label, .lesson, .toast")) {
     (from, to) =
       (vec2(F32(box.x), F32(box.y)), vec2(F32(box.x + box.width), F32(box.y + box.height)))
@@ -230,38 +209,33 @@ pub fn expect_controls_clear_of_hoards(tab: BrowserTab, width: Int, height: Int)
 
 test "no button covers a hoard on a short phone" {
   set_time_limit(3m)
-  expect_controls_clear_of_hoards(open_undrawn(), 375, 553)
+  expect_controls_clear_of_hoards(open_page(), 375, 553)
 }
 
 test "on a short touch screen, Sky's nuts are clear of the buttons, and a tap searches for one" {
   set_time_limit(3m)
   (width, height) = each((375, 553), (320, 568), (360, 560))
-  tab = open_undrawn(has_touch_screen: true)
+  tab = open_page(hand: :finger)
   for _ in 0..2 {
     tab.press("l")
     expect_controls_clear_of_hoards(tab, width, height)
   }
 
-  wait(1s)
   nuts = session.first_world().nuts.bodies.values()
   nut = nuts.first_where(body => body.hue == 188) else panic("no nut has that color")
-  window = vec2(F32(width), F32(height))
-  camera = layout.camera(window)
-  pixel = (nut.at - camera.top_left) / camera.size * window
-  tab.finger_down(css("canvas"), F64(pixel.x), F64(pixel.y))
-  tab.finger_up()
+  Hand.finger.strike(tab, Screen(width, height).pixel_at(nut.at))
   wait(20s)
   expect figures(tab) == "10 149 1"
 }
 
 test "no button covers a hoard or leaves the window, whatever its shape" {
   set_time_limit(5m)
-  expect_clear_in_every_window(open_undrawn(has_touch_screen: each(false, true)))
+  expect_clear_in_every_window(open_page(hand: each(Hand.mouse, Hand.finger)))
 }
 
 test "no notice covers a hoard or leaves the window, even when three come at once" {
   set_time_limit(10m)
-  tab = open_undrawn(has_touch_screen: each(false, true))
+  tab = open_page(hand: each(Hand.mouse, Hand.finger))
   tab.press("b")
   for _ in 0..152 { tab.press("s") }
   expect_clear_in_every_window(tab)

@@ -1,21 +1,13 @@
 // Bringing a keeper back, as it's seen on the page.
 import test_tabs { BrowserTab, becomes_true, css, wait }
-import ./card { card, finger_at, hop, is_paused, open_lesson, pick }
-import ./controls { expect_controls_clear_of_hoards, figures, hold, open_undrawn }
+import ./card { card, hop, is_paused, pick }
+import ./controls { expect_controls_clear_of_hoards, figures }
 import ./layout { door }
-import ./looking { click_at }
+import ./helpers/viewer { click_at, hold, open_page, phone, tap_at }
 
 with test_tabs
 
 const nobody = "There's nobody to bring back."
-
-// The window is the size that `click_at` expects, and the mounds have risen.
-pub fn open_scene() -> BrowserTab {
-  tab = open_undrawn()
-  tab.resize(1000, 592)
-  wait(1s)
-  tab
-}
 
 fn to_repair(tab: BrowserTab) -> Text { tab.texts(css("dd"))[3] }
 
@@ -23,7 +15,7 @@ fn latest_news(tab: BrowserTab) -> List<Text> { tab.texts(css("ol li:first-child
 
 test "with nobody to bring back, the page says so and stays paused" {
   set_time_limit(3m)
-  tab = open_undrawn()
+  tab = open_page()
   tab.press("p")
   tab.press("b")
   expect tab.is_visible(nobody) and is_paused(tab) and figures(tab) == "10 150 0"
@@ -31,7 +23,7 @@ test "with nobody to bring back, the page says so and stays paused" {
 
 test "only the latest retirement is undone, and only once, however long B is held" {
   set_time_limit(3m)
-  tab = open_scene()
+  tab = open_page()
   click_at(tab, door(196))
   click_at(tab, door(222))
   hold(tab, "b", 5)
@@ -43,7 +35,7 @@ test "only the latest retirement is undone, and only once, however long B is hel
 
 test "a keeper isn't brought back on top of a newcomer, and the page says why" {
   set_time_limit(3m)
-  tab = open_scene()
+  tab = open_page()
   click_at(tab, door(196))
   wait(2s)
   click_at(tab, door(each(182, 196)))
@@ -55,7 +47,7 @@ test "a keeper isn't brought back on top of a newcomer, and the page says why" {
 
 test "life doesn't dig where Sky was, so whoever retired last comes back 35 seconds later" {
   set_time_limit(8m)
-  tab = open_scene()
+  tab = open_page()
   for seconds in 1..=10 {
     tab.reload()
     wait(1s * seconds)
@@ -69,7 +61,8 @@ test "life doesn't dig where Sky was, so whoever retired last comes back 35 seco
 
 test "the card follows a keeper who comes back, and who still knows its shortcuts" {
   set_time_limit(5m)
-  tab = open_lesson()
+  tab = open_page()
+  tab.click("Lesson")
   pick(tab, door(12), door(250))
   click_at(tab, door(196))
   tab.click("Fast")
@@ -93,7 +86,7 @@ test "the card follows a keeper who comes back, and who still knows its shortcut
 
 test "a keeper comes back while a lesson is choosing, and scouts mend what that outdates" {
   set_time_limit(5m)
-  tab = open_scene()
+  tab = open_page()
   click_at(tab, door(196))
   tab.click("Fast")
   wait(400ms)
@@ -110,11 +103,10 @@ test "a keeper comes back while a lesson is choosing, and scouts mend what that 
 
 test "a finger brings a keeper back on a phone, with the lesson closed or open" {
   set_time_limit(5m)
-  tab = open_undrawn(has_touch_screen: true)
+  tab = open_page(phone, :finger)
   expect_controls_clear_of_hoards(tab, 390, 750)
-  wait(1s)
   for has_lesson in [false, true] {
-    finger_at(tab, door(150))
+    tap_at(tab, door(150))
     if has_lesson { tab.tap("Lesson") }
     tab.tap("Pause")
     expect figures(tab) == "9 150 0" and is_paused(tab)

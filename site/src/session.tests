@@ -1,9 +1,8 @@
 import test_tabs { BrowserTab, css, wait }
 import ./card { card, is_paused }
-import ./controls { figures, open_undrawn }
-import ./deeds { open_scene }
+import ./controls { figures }
 import ./layout { door }
-import ./looking { click_at, open_clearing, point_at }
+import ./helpers/viewer { Hand, click_at, open_page, phone, point_at, steer_to, tap_at }
 
 with test_tabs
 
@@ -15,7 +14,7 @@ fn double_click_at(tab: BrowserTab, at: Vec2, gap: Duration) {
 
 test "a double click in a fast world leaves the new burrow standing" {
   set_time_limit(3m)
-  tab = open_clearing()
+  tab = open_page(frame_rate: 10)
   tab.click("Fast")
   double_click_at(tab, door(242), 400ms)
   expect tab.texts(css("dd"))[0] == "11"
@@ -23,7 +22,7 @@ test "a double click in a fast world leaves the new burrow standing" {
 
 test "a double click digs, retires or searches just once, at any pace and however quick it is" {
   set_time_limit(8m)
-  tab = open_clearing()
+  tab = open_page(frame_rate: 10)
   var nuts = first_world().nuts.bodies.values().filter(body => 70 < body.hue <= 196)
   for chosen in Pace.all {
     for gap in [0ms, 150ms, 450ms] {
@@ -42,20 +41,9 @@ test "a double click digs, retires or searches just once, at any pace and howeve
   expect tab.texts(css("dd"))[..3] == ["10", "138", "12"]
 }
 
-// The cursor starts in the middle, and each press moves it by 3.
-pub fn steer_to(tab: BrowserTab, right: Int, down: Int) {
-  for _ in 0..right.abs() {
-    tab.press(if right > 0 { "right" } else { "left" })
-  }
-
-  for _ in 0..down.abs() {
-    tab.press(if down > 0 { "down" } else { "up" })
-  }
-}
-
 test "the keyboard can see what digging at a chosen place would move, and dig there" {
   set_time_limit(3m)
-  tab = open_clearing()
+  tab = open_page()
   steer_to(tab, 33, 0)
   expect tab.texts(css(".hint")) == ["Dig here, and take 8 nuts from Fern"]
   tab.press("enter")
@@ -64,7 +52,7 @@ test "the keyboard can see what digging at a chosen place would move, and dig th
 
 test "whatever the mouse can find out or do at a place, the keyboard can too" {
   set_time_limit(8m)
-  (mouse, keyboard) = (open_clearing(), open_clearing())
+  (mouse, keyboard) = (open_page(), open_page())
 
   // These are the wheel, a burrow, a nut and the grass.
   for (right, down) in [(-29, 17), (7, -33), (-41, 6), (2, 3)] {
@@ -90,7 +78,7 @@ test "whatever the mouse can find out or do at a place, the keyboard can too" {
 
 test "the cursor stays in the window, and goes with the focus or a change of size" {
   set_time_limit(3m)
-  tab = open_clearing()
+  tab = open_page()
   steer_to(tab, 0, 55)
   cursor = tab.bounding_box(css(".cursor"))
   expect (cursor.y + cursor.height / 2.0).round() == 592.0
@@ -109,44 +97,25 @@ test "the cursor stays in the window, and goes with the focus or a change of siz
 
 // ## Looking with a finger
 
-// The mounds have risen, and the world is paused.
-fn open_phone() -> BrowserTab {
-  tab = open_undrawn(has_touch_screen: true)
-  tab.resize(390, 750)
-  wait(1s)
-  tab.press("p")
-  tab
-}
-
-fn on_phone(at: Vec2) -> Vec2 { vec2(195, 375) + at * (195.0 / 148.0) }
-
-fn put_finger(tab: BrowserTab, pixel: Vec2, finger: Int = 1) {
-  tab.finger_down(css("canvas"), F64(pixel.x), F64(pixel.y), finger: finger)
-}
-
-fn slide_finger(tab: BrowserTab, pixel: Vec2) {
-  tab.finger_move(css("canvas"), F64(pixel.x), F64(pixel.y))
-}
-
 test "a finger rests on Sky or slides off it without acting, and a tap retires it" {
   set_time_limit(3m)
-  (tab, sky) = (open_phone(), vec2(159, 501))
-  put_finger(tab, sky)
+  (tab, sky) = (open_page(phone, :finger), vec2(159, 501))
+  tab.press("p")
+  Hand.finger.put_down(tab, sky)
   wait(2s)
   expect tab.texts(css(".hint")) == ["Retire Sky, and hand 19 nuts to Azure"]
   tab.finger_up()
   expect figures(tab) == "10 150 0" and is_paused(tab)
 
   // These are Poppy and the buttons.
-  for end in [on_phone(door(12)), vec2(159, 660)] {
-    put_finger(tab, sky)
-    slide_finger(tab, end)
+  for end in [phone.pixel_at(door(12)), vec2(159, 660)] {
+    Hand.finger.put_down(tab, sky)
+    Hand.finger.move_to(tab, end)
     tab.finger_up()
     expect figures(tab) == "10 150 0" and is_paused(tab)
   }
 
-  put_finger(tab, sky)
-  tab.finger_up()
+  Hand.finger.strike(tab, sky)
   expect figures(tab) == "9 150 0" and not is_paused(tab)
 }
 
@@ -155,15 +124,16 @@ test "a finger rests on Sky or slides off it without acting, and a tap retires i
 data Gesture { rest: Duration = 0ms, stops: List<Vec2> = [] }
 
 fn Gesture.make(self, tab: BrowserTab, from: Vec2) {
-  put_finger(tab, from)
+  Hand.finger.put_down(tab, from)
   wait(@rest)
-  for stop in @stops { slide_finger(tab, from + stop) }
+  for stop in @stops { Hand.finger.move_to(tab, from + stop) }
   tab.finger_up()
 }
 
 test "whatever is under a finger, it acts just if it's lifted in half a second and never strays" {
   set_time_limit(5m)
-  tab = open_phone()
+  tab = open_page(phone, :finger)
+  tab.press("p")
   looks = [
     Gesture { rest: 520ms },
     Gesture { stops: [vec2(0, 11)] },
@@ -181,11 +151,11 @@ test "whatever is under a finger, it acts just if it's lifted in half a second a
   ] {
     before = tab.screen()
     for look in looks {
-      look.make(tab, on_phone(at))
+      look.make(tab, phone.pixel_at(at))
       expect (at, look, tab.screen()) == (at, look, before)
     }
 
-    tap.make(tab, on_phone(at))
+    tap.make(tab, phone.pixel_at(at))
     expect figures(tab) == after and not is_paused(tab)
     tab.press("p")
   }
@@ -193,12 +163,13 @@ test "whatever is under a finger, it acts just if it's lifted in half a second a
 
 test "a second finger doesn't turn a look into a tap, and only the first that's lifted can act" {
   set_time_limit(3m)
-  tab = open_phone()
-  (sky, poppy) = (on_phone(door(196)), on_phone(door(12)))
+  tab = open_page(phone, :finger)
+  tab.press("p")
+  (sky, poppy) = (phone.pixel_at(door(196)), phone.pixel_at(door(12)))
   for lifted in [[1, 2], [2, 1]] {
-    put_finger(tab, sky)
+    Hand.finger.put_down(tab, sky)
     wait(1s)
-    put_finger(tab, poppy, finger: 2)
+    Hand.finger.put_down(tab, poppy, finger: 2)
     for finger in lifted { tab.finger_up(finger: finger) }
     expect is_paused(tab) == (lifted[0] == 1)
   }
@@ -208,7 +179,7 @@ test "a second finger doesn't turn a look into a tap, and only the first that's 
 
 test "a mouse acts where it's let go, however long it was held and however far it went" {
   set_time_limit(3m)
-  tab = open_clearing()
+  tab = open_page()
   point_at(tab, vec2(0, 0))
   tab.pointer_down()
   wait(2s)
@@ -219,13 +190,13 @@ test "a mouse acts where it's let go, however long it was held and however far i
 
 test "a finger slides to an exact color while a lesson is choosing" {
   set_time_limit(3m)
-  tab = open_phone()
+  tab = open_page(phone, :finger)
+  tab.press("p")
   tab.tap("Lesson")
-  put_finger(tab, on_phone(door(12)))
-  tab.finger_up()
-  put_finger(tab, on_phone(door(240)))
+  tap_at(tab, door(12))
+  Hand.finger.put_down(tab, phone.pixel_at(door(240)))
   wait(1s)
-  slide_finger(tab, on_phone(door(250)))
+  Hand.finger.move_to(tab, phone.pixel_at(door(250)))
   tab.finger_up()
   expect card(tab)[0] == "At Poppy, 238° to go to reach 250°"
 }
@@ -236,7 +207,7 @@ test "a finger slides to an exact color while a lesson is choosing" {
 fn nut_hint(tab: BrowserTab) -> Text {
   tab.press("l")
   click_at(tab, door(12))
-  tab.point_at(css("canvas"), 500.0, 544.0)
+  Hand.mouse.move_to(tab, vec2(500, 544))
   hint = tab.texts(css(".hint")).join("")
   tab.press("l")
   hint
@@ -244,7 +215,7 @@ fn nut_hint(tab: BrowserTab) -> Text {
 
 test "a nut that's being sought refuses a second click, and the world stays paused" {
   set_time_limit(3m)
-  tab = open_scene()
+  tab = open_page()
   expect nut_hint(tab) == "Pick this nut's color, 169°"
   Hand.mouse.strike(tab, vec2(500, 544))
   tab.press("p")
@@ -260,10 +231,10 @@ test "a nut that's being sought refuses a second click, and the world stays paus
 
 test "a second click on a nut beside a keeper's head doesn't retire the keeper" {
   set_time_limit(5m)
-  tab = open_scene()
+  tab = open_page()
   for _ in 0..42 { tab.press("n") }
   wait(2m)
-  tab.point_at(css("canvas"), 531.0, 64.0)
+  Hand.mouse.move_to(tab, vec2(531, 64))
   expect tab.texts(css(".hint")) == ["Search for this nut"]
   Hand.mouse.strike(tab, vec2(531, 64))
   wait(1s)
@@ -272,34 +243,15 @@ test "a second click on a nut beside a keeper's head doesn't retire the keeper" 
   expect figures(tab) == "10 399 1"
 
   // This nut lies behind Poppy's head.
-  tab.point_at(css("canvas"), 541.0, 66.0)
+  Hand.mouse.move_to(tab, vec2(541, 66))
   expect tab.has_text(css(".hint"), "Retire Poppy")
 }
 
 // ## Double clicks
 
-type Hand = mouse | finger
-
 // Clicks or taps whatever is at this pixel. While the guide is open, it has the whole window.
-fn Hand.strike(self, tab: BrowserTab, pixel: Vec2) {
-  target = css(if tab.count(css("dialog")) == 1 { "dialog" } else { "main" })
-  box = tab.bounding_box(target)
-  (x, y) = (F64(pixel.x) - box.x, F64(pixel.y) - box.y)
-  if self == :finger {
-    tab.finger_down(target, x, y)
-    tab.finger_up()
-  } else {
-    tab.point_at(target, x, y)
-    tab.pointer_down()
-    tab.pointer_up()
-  }
-}
-
-fn Hand.open(self) -> BrowserTab {
-  tab = open_undrawn(has_touch_screen: self == :finger)
-  tab.resize(1000, 592)
-  wait(1s)
-  tab
+fn hit(tab: BrowserTab, hand: Hand, pixel: Vec2) {
+  hand.strike(tab, pixel, on: if tab.count(css("dialog")) == 1 { "dialog" } else { "main" })
 }
 
 fn middle_of(tab: BrowserTab, target: Str) -> Vec2 {
@@ -309,7 +261,7 @@ fn middle_of(tab: BrowserTab, target: Str) -> Vec2 {
 
 test "a double click on Retire or Dig acts once, on Scatter twice, and quick keys all count" {
   set_time_limit(3m)
-  tab = open_scene()
+  tab = open_page()
   tab.double_click("Retire")
   expect figures(tab) == "9 150 0"
   tab.press("b")
@@ -335,13 +287,13 @@ test "a double click on Retire or Dig acts once, on Scatter twice, and quick key
 test "a double click or tap on any control but Scatter does just what a single one does" {
   set_time_limit(8m)
   hand = each(Hand.mouse, Hand.finger)
-  (once, twice) = (hand.open(), hand.open())
+  (once, twice) = (open_page(hand: hand), open_page(hand: hand))
   scatter = once.bounding_box("Scatter")
   for box in once.bounding_boxes(css("button, nav label, nav input")) {
     if box == scatter { continue }
     pixel = vec2(F32(box.x + box.width / 2.0), F32(box.y + box.height / 2.0))
-    for tab in [once, twice] { hand.strike(tab, pixel) }
-    hand.strike(twice, pixel + vec2(3, 0))
+    for tab in [once, twice] { hit(tab, hand, pixel) }
+    hit(twice, hand, pixel + vec2(3, 0))
     expect (pixel, twice.screen()) == (pixel, once.screen())
     for tab in [once, twice] { tab.press("escape") }
     wait(600ms)
@@ -351,16 +303,16 @@ test "a double click or tap on any control but Scatter does just what a single o
 test "the second click doesn't reach what the first one uncovers" {
   set_time_limit(8m)
   hand = each(Hand.mouse, Hand.finger)
-  tab = hand.open()
+  tab = open_page(hand: hand)
   tab.press("p")
   before = tab.screen()
   for closer in ["Back to the clearing", "outside", "Dismiss"] {
     tab.press(if closer == "Dismiss" { "b" } else { "?" })
     if closer == "Back to the clearing" { tab.focus(closer) }
     pixel = if closer == "outside" { vec2(960, 400) } else { middle_of(tab, closer) }
-    hand.strike(tab, pixel)
+    hit(tab, hand, pixel)
     wait(400ms)
-    hand.strike(tab, pixel)
+    hit(tab, hand, pixel)
     expect (closer, tab.screen()) == (closer, before)
     wait(600ms)
   }
@@ -369,27 +321,27 @@ test "the second click doesn't reach what the first one uncovers" {
 test "even the slowest and widest double click leaves the guide open, and a later click closes it" {
   set_time_limit(5m)
   hand = each(Hand.mouse, Hand.finger)
-  tab = hand.open()
+  tab = open_page(hand: hand)
   pixel = middle_of(tab, "How it works")
-  hand.strike(tab, pixel)
+  hit(tab, hand, pixel)
   wait(480ms)
-  hand.strike(tab, pixel + vec2(7, 7))
+  hit(tab, hand, pixel + vec2(7, 7))
   expect tab.count(css("dialog")) == 1
   wait(600ms)
-  hand.strike(tab, pixel)
+  hit(tab, hand, pixel)
   expect tab.count(css("dialog")) == 0
 }
 
 test "two clicks are a double just if they're within half a second and 10 pixels" {
   set_time_limit(8m)
   hand = each(Hand.mouse, Hand.finger)
-  tab = hand.open()
+  tab = open_page(hand: hand)
   var burrows = 10
   for (gap, shift, retired) in [(480ms, 9, 1), (520ms, 0, 2), (0ms, 11, 2)] {
     pixel = middle_of(tab, "Retire")
-    hand.strike(tab, pixel)
+    hit(tab, hand, pixel)
     wait(gap)
-    hand.strike(tab, pixel + vec2(F32(shift), 0))
+    hit(tab, hand, pixel + vec2(F32(shift), 0))
     burrows -= retired
     expect figures(tab) == "{burrows} 150 0"
     wait(600ms)
@@ -399,8 +351,8 @@ test "two clicks are a double just if they're within half a second and 10 pixels
   tab.reload()
   tab.click("Life goes on")
   wait(1s)
-  hand.strike(tab, vec2(500, 544))
-  hand.strike(tab, vec2(512, 544))
+  hit(tab, hand, vec2(500, 544))
+  hit(tab, hand, vec2(512, 544))
   wait(20s)
   expect figures(tab) == "10 148 2"
 }
@@ -408,7 +360,7 @@ test "two clicks are a double just if they're within half a second and 10 pixels
 test "a double click acts twice only if both clicks scatter" {
   set_time_limit(5m)
   hand = each(Hand.mouse, Hand.finger)
-  tab = hand.open()
+  tab = open_page(hand: hand)
   scatter = tab.bounding_box("Scatter")
   edge = vec2(F32(scatter.x + scatter.width / 2.0), F32(scatter.y))
 
@@ -420,8 +372,8 @@ test "a double click acts twice only if both clicks scatter" {
     (edge + vec2(0, 2), edge - vec2(0, 7.5), "11 174 0"),
     (edge - vec2(0, 7.5), edge + vec2(0, 2), "10 174 0"),
   ] {
-    hand.strike(tab, first)
-    hand.strike(tab, second)
+    hit(tab, hand, first)
+    hit(tab, hand, second)
     expect figures(tab) == after
     wait(600ms)
   }

@@ -1,7 +1,7 @@
 import test_tabs { BrowserTab, css, wait }
-import ./card { hop, open_lesson, pick }
+import ./card { hop, pick }
 import ./layout { door }
-import ./looking { click_at }
+import ./helpers/viewer { click_at, desk, open_page, phone }
 import ./world { World }
 
 with test_tabs
@@ -17,15 +17,16 @@ fn expect_readable(tab: BrowserTab) {
 
 test "each burrow shows its name and the ways that end there, for as long as the lesson is open" {
   set_time_limit(5m)
-  tab = open_lesson()
+  tab = open_page()
+  tab.click("Lesson")
   expect tab.texts(css(".sign")).join(" ")
     == "Poppy Amber Saffron Fern Mint Sky Azure Indigo Orchid Peony"
 
   // A sign is nearer to its own door than to any other.
   burrows = session.first_world().ring.burrows.keys().sorted()
   for k, box in tab.bounding_boxes(css(".sign")) {
-    at = vec2(F32(box.x + box.width / 2.0) - 500, F32(box.y + box.height / 2.0) - 296) / 2
-    expect burrows.min_by(burrow => (door(burrow) - at).length()) == burrows[k]
+    middle = vec2(F32(box.x + box.width / 2.0), F32(box.y + box.height / 2.0))
+    expect burrows.min_by(burrow => (desk.pixel_at(door(burrow)) - middle).length()) == burrows[k]
   }
 
   pick(tab, door(12), door(250))
@@ -43,9 +44,10 @@ test "each burrow shows its name and the ways that end there, for as long as the
 
 test "all ten names can be read on a phone, at each door of a run" {
   set_time_limit(5m)
-  tab = open_lesson()
+  tab = open_page()
+  tab.click("Lesson")
   pick(tab, door(12), door(250))
-  tab.resize(390, 750)
+  tab.resize(phone.width, phone.height)
   wait(200ms)
   for _ in 0..4 {
     expect tab.count(css(".name")) == 10

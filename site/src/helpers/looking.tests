@@ -1,23 +1,14 @@
-// Helpers for tests that look at the picture.
+// Reading the picture's pixels, in a window that's the size of `desk`.
 import shading { Vec2, vec2 }
-import test_tabs { BrowserTab, css, open_blank_tab, wait }
-import ./colors { color_of }
-import ./wheel { Hue }
+import test_tabs { BrowserTab, css, wait }
+import ../colors { color_of }
+import ../wheel { Hue }
+import ./viewer { desk, open_page }
 
-// At this size, one unit of the clearing is two pixels.
-const window_width = 1000
-const window_height = 592
-
-// Opens the page, with nothing happening but what the test does.
-pub fn open_clearing() -> BrowserTab {
-  tab = open_blank_tab()
-  tab.add_gpu()
-  tab.resize(window_width, window_height)
-  tab.set_frame_rate(10)
-  tab.set_gpu_drawing(false)
-  tab.visit("/")
-  tab.click("Life goes on")
-  watch(tab, 2s)
+// The page, with a picture to look at.
+pub fn open_drawn() -> BrowserTab {
+  tab = open_page(frame_rate: 10)
+  watch(tab, 1s)
   tab
 }
 
@@ -27,20 +18,6 @@ pub fn watch(tab: BrowserTab, time: Duration) {
   tab.set_gpu_drawing(true)
   wait(200ms)
   tab.set_gpu_drawing(false)
-}
-
-fn on_screen(at: Vec2) -> Vec2 { vec2(F32(window_width), F32(window_height)) / 2 + at * 2 }
-
-pub fn point_at(tab: BrowserTab, at: Vec2) {
-  tab.point_at(css("canvas"), F64(on_screen(at).x), F64(on_screen(at).y))
-}
-
-// Clicks there, and then moves the pointer out of the way.
-pub fn click_at(tab: BrowserTab, at: Vec2) {
-  point_at(tab, at)
-  tab.pointer_down()
-  tab.pointer_up()
-  point_at(tab, vec2(0, -145))
 }
 
 // Each channel runs from 0 to 255.
@@ -61,7 +38,7 @@ pub fn Seen.is_tinted(self, hue: Hue) -> Bool {
 }
 
 pub fn look(tab: BrowserTab, at: Vec2) -> Seen {
-  pixel = on_screen(at)
+  pixel = desk.pixel_at(at)
   color = tab.color_at(css("canvas"), F64(pixel.x), F64(pixel.y))
   Seen { r: color.r, g: color.g, b: color.b }
 }

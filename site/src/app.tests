@@ -3,6 +3,7 @@ import test_tabs { css, open_tab, wait }
 import ./art/forest
 import ./layout { door, place }
 import ./helpers/looking { look, look_across, look_along, look_around, open_drawn, watch }
+import ./helpers/reading { Figure, figures }
 import ./helpers/viewer { click_at, point_at }
 import ./world { World }
 
@@ -176,7 +177,7 @@ test "a ripple spreads from a new burrow, and passes" {
 test "the almanac counts the ring, and says what moved" {
   set_time_limit(3m)
   tab = open_drawn()
-  expect tab.texts(css("dd")) == ["10", "150", "0", "0"] and tab.count(css("li")) == 0
+  expect figures(tab, Figure.all) == "10 150 0 0" and tab.count(css("li")) == 0
 
   click_at(tab, door(242))
   click_at(tab, door(70))
@@ -184,7 +185,7 @@ test "the almanac counts the ring, and says what moved" {
   wait(200ms)
 
   // Four shortcuts lead to the ruins, three pass the newcomer, and its own three lead next door.
-  expect tab.texts(css("dd")) == ["9", "150", "0", "10"]
+  expect figures(tab, Figure.all) == "9 150 0 10"
   expect tab.texts(css("li strong")) == ["Peony retired", "Saffron retired", "Iris dug a burrow"]
   expect tab.texts(css("li small")) == [
     "12 nuts went to Poppy.",

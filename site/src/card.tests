@@ -1,33 +1,13 @@
-import shading { Vec2, vec2 }
+import shading { vec2 }
 import test_tabs { BrowserTab, becomes_true, css, wait }
-import ./controls { expect_clear_in_every_window, expect_controls_clear_of_hoards, figures }
 import ./layout { door }
-import ./helpers/viewer { Hand, click_at, hold, open_page, phone, steer_to, tap_at }
+import ./helpers/fitting { expect_clear_in_every_window, expect_controls_clear_of_hoards }
+import ./helpers/reading { Figure, card, figures, is_paused }
+import ./helpers/viewer {
+  Hand, await_runner, click_at, hold, hop, open_page, phone, pick, steer_to, tap_at,
+}
 
 with test_tabs
-
-// The card's lines, from top to bottom.
-pub fn card(tab: BrowserTab) -> List<Text> { tab.texts(css(".lesson p, .lesson tbody tr")) }
-
-pub fn pick(tab: BrowserTab, start: Vec2, color: Vec2) {
-  click_at(tab, start)
-  click_at(tab, color)
-}
-
-fn await_runner(tab: BrowserTab) {
-  expect becomes_true(10s, () => { tab.count(css(".ways")) + tab.count(css(".result")) == 1 })
-}
-
-// A fast runner can arrive so soon that the next click would make a double.
-pub fn hop(tab: BrowserTab, times: Int = 1) {
-  for _ in 0..times {
-    tab.click("Hop")
-    wait(600ms)
-    await_runner(tab)
-  }
-}
-
-pub fn is_paused(tab: BrowserTab) -> Bool { tab.attribute("Pause", "aria-pressed") == "true" }
 
 // Nothing on the card has to be scrolled to, and it's clear of the ring.
 fn expect_on_phone(tab: BrowserTab, lines: [Text]) {
@@ -110,7 +90,7 @@ test "the card marks a ruin, counts the dead end, and shows the last result besi
   hop(tab, times: 3)
   click_at(tab, door(196))
   wait(20s)
-  expect tab.texts(css("dd")) == ["9", "150", "0", "5"]
+  expect figures(tab, Figure.all) == "9 150 0 5"
 
   tab.click("Again")
   expect card(tab)[4] == "half Sky 184° ruin taken"
@@ -123,7 +103,7 @@ test "the card marks a ruin, counts the dead end, and shows the last result besi
   ]
 
   tab.click("Repair")
-  expect becomes_true(20s, () => tab.texts(css("dd"))[3] == "0")
+  expect becomes_true(20s, () => figures(tab, [:to_repair]) == "0")
   tab.click("Again")
   hop(tab, times: 2)
   expect card(tab)[1] == "2 hops and no dead ends Poppy → Azure → Indigo"
@@ -223,7 +203,7 @@ test "life waits for a lesson, held keys act once, and closing in the middle of 
   tab.press("l")
   expect tab.count(css(".lesson")) == 0
   expect becomes_true(1m, () => tab.has_text(css("ol"), "repaired a shortcut"))
-  expect becomes_true(30s, () => tab.texts(css("dd"))[2] != "0")
+  expect becomes_true(30s, () => figures(tab, [:planted]) != "0")
 }
 
 test "neither the card nor its buttons cover a hoard or leave the window, whatever its shape" {

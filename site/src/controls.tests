@@ -1,11 +1,10 @@
 import shading { vec2 }
 import test_tabs { BrowserTab, css, wait }
+import ./helpers/fitting { expect_clear_in_every_window, expect_controls_clear_of_hoards }
+import ./helpers/reading { figures, is_paused }
 import ./helpers/viewer { Hand, Screen, hold, open_page, point_at }
 
 with test_tabs
-
-// The numbers of burrows, nuts kept and nuts planted.
-pub fn figures(tab: BrowserTab) -> Text { tab.texts(css("dd"))[..3].join(" ") }
 
 test "each button does its deed somewhere, and so does its key" {
   set_time_limit(3m)
@@ -42,7 +41,7 @@ test "holding P pauses once, and holding S searches once" {
   set_time_limit(3m)
   tab = open_page()
   hold(tab, "p", 1)
-  expect tab.attribute("Pause", "aria-pressed") == "true"
+  expect is_paused(tab)
   hold(tab, "s", 30)
   wait(1m)
   expect figures(tab) == "10 149 1"
@@ -102,7 +101,7 @@ test "a search waits while the world is paused, and is soon over when it's fast"
   tab.click("Search")
   tab.press("p")
   wait(20s)
-  expect figures(tab) == "10 150 0" and tab.attribute("Pause", "aria-pressed") == "true"
+  expect figures(tab) == "10 150 0" and is_paused(tab)
 
   tab.click("Fast")
   wait(4s)
@@ -132,8 +131,7 @@ test "things happen by themselves only while the switch is on" {
 
   tab.click("Life goes on")
   wait(15s)
-  seen = tab.texts(css("dd"))
-  expect seen[0] != "10" and seen[2] != "0"
+  expect figures(tab, [:burrows]) != "10" and figures(tab, [:planted]) != "0"
 }
 
 test "the guide gives the rules and the keys, and closes again" {
@@ -192,21 +190,6 @@ test "the controls fit on a phone" {
   expect box.y > 350.0 + 170.0 and box.y + box.height <= 700.0
 }
 
-// The farthest hollow is 138.5 from the middle, and a nut's radius is under 2.5.
-pub fn expect_controls_clear_of_hoards(tab: BrowserTab, width: Int, height: Int) {
-  tab.resize(width, height)
-  screen = Screen(width, height)
-  (window, reach) = (screen.size(), 141 * screen.scale)
-  for box in tab.bounding_boxes(css("button, nav label, .lesson, .toast")) {
-    (from, to) =
-      (vec2(F32(box.x), F32(box.y)), vec2(F32(box.x + box.width), F32(box.y + box.height)))
-    nearest = (window / 2).max(from).min(to)
-    is_clear = (nearest - window / 2).length() >= reach
-    is_in_window = from.x >= 0 and from.y >= 0 and to.x <= window.x and to.y <= window.y
-    expect (width, height, is_clear, is_in_window) == (width, height, true, true)
-  }
-}
-
 test "no button covers a hoard on a short phone" {
   set_time_limit(3m)
   expect_controls_clear_of_hoards(open_page(), 375, 553)
@@ -246,13 +229,4 @@ test "no notice covers a hoard or leaves the window, even when three come at onc
   tab.resize(375, 553)
   expect tab.texts(css(".toast")).size == 1
   expect tab.is_visible("Every hoarded nut is already being sought.")
-}
-
-// Some of these sizes are just past one where the styles change, which is where they're tightest.
-pub fn expect_clear_in_every_window(tab: BrowserTab) {
-  for width in [320, 341, 360, 373, 385, 412, 560, 570, 667, 705, 780, 900, 1024, 1400] {
-    for height in [340, 500, 521, 561, 600, 651, 660, 727, 780, 1060] {
-      expect_controls_clear_of_hoards(tab, width, height)
-    }
-  }
 }

@@ -1,17 +1,13 @@
 // Bringing a keeper back, as it's seen on the page.
-import test_tabs { BrowserTab, becomes_true, css, wait }
-import ./card { card, hop, is_paused, pick }
-import ./controls { expect_controls_clear_of_hoards, figures }
+import test_tabs { becomes_true, wait }
 import ./layout { door }
-import ./helpers/viewer { click_at, hold, open_page, phone, tap_at }
+import ./helpers/fitting { expect_controls_clear_of_hoards }
+import ./helpers/reading { Figure, card, figures, is_paused, latest_news }
+import ./helpers/viewer { click_at, hold, hop, open_page, phone, pick, tap_at }
 
 with test_tabs
 
 const nobody = "There's nobody to bring back."
-
-fn to_repair(tab: BrowserTab) -> Text { tab.texts(css("dd"))[3] }
-
-fn latest_news(tab: BrowserTab) -> List<Text> { tab.texts(css("ol li:first-child > *")) }
 
 test "with nobody to bring back, the page says so and stays paused" {
   set_time_limit(3m)
@@ -67,11 +63,11 @@ test "the card follows a keeper who comes back, and who still knows its shortcut
   click_at(tab, door(196))
   tab.click("Fast")
   wait(20s)
-  expect to_repair(tab) == "5" and card(tab)[4] == "half Sky 184° ruin taken"
+  expect figures(tab, [:to_repair]) == "5" and card(tab)[4] == "half Sky 184° ruin taken"
 
   tab.press("b")
   wait(400ms)
-  expect tab.texts(css("dd")) == ["10", "150", "0", "0"] and card(tab)[4] == "half Sky 184° taken"
+  expect figures(tab, Figure.all) == "10 150 0 0" and card(tab)[4] == "half Sky 184° taken"
   hop(tab)
   expect card(tab)[1..] == [
     "next door Azure 26° taken",
@@ -90,15 +86,16 @@ test "a keeper comes back while a lesson is choosing, and scouts mend what that 
   click_at(tab, door(196))
   tab.click("Fast")
   wait(400ms)
-  expect to_repair(tab) == "5" and becomes_true(30s, () => to_repair(tab) == "0")
+  expect figures(tab, [:to_repair]) == "5"
+    and becomes_true(30s, () => figures(tab, [:to_repair]) == "0")
 
   tab.click("Lesson")
   tab.press("b")
   wait(400ms)
   click_at(tab, door(12))
-  expect to_repair(tab) == "5" and card(tab)[4] == "half Azure 210° outdated"
+  expect figures(tab, [:to_repair]) == "5" and card(tab)[4] == "half Azure 210° outdated"
   tab.click("Lesson")
-  expect becomes_true(30s, () => to_repair(tab) == "0")
+  expect becomes_true(30s, () => figures(tab, [:to_repair]) == "0")
 }
 
 test "a finger brings a keeper back on a phone, with the lesson closed or open" {

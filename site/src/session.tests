@@ -1,7 +1,6 @@
 import test_tabs { BrowserTab, css, wait }
-import ./card { card, is_paused }
-import ./controls { figures }
 import ./layout { door }
+import ./helpers/reading { card, figures, is_paused }
 import ./helpers/viewer { Hand, click_at, open_page, phone, point_at, steer_to, tap_at }
 
 with test_tabs
@@ -17,7 +16,7 @@ test "a double click in a fast world leaves the new burrow standing" {
   tab = open_page(frame_rate: 10)
   tab.click("Fast")
   double_click_at(tab, door(242), 400ms)
-  expect tab.texts(css("dd"))[0] == "11"
+  expect figures(tab, [:burrows]) == "11"
 }
 
 test "a double click digs, retires or searches just once, at any pace and however quick it is" {
@@ -30,7 +29,7 @@ test "a double click digs, retires or searches just once, at any pace and howeve
       for (at, burrows) in [(door(242), "11"), (nut.at, "11"), (door(242), "10")] {
         tab.click(chosen.label)
         double_click_at(tab, at, gap)
-        expect tab.texts(css("dd"))[0] == burrows
+        expect figures(tab, [:burrows]) == burrows
         tab.click("Fast")
         wait(600ms)
       }
@@ -38,7 +37,7 @@ test "a double click digs, retires or searches just once, at any pace and howeve
   }
 
   wait(8s)
-  expect tab.texts(css("dd"))[..3] == ["10", "138", "12"]
+  expect figures(tab) == "10 138 12"
 }
 
 test "the keyboard can see what digging at a chosen place would move, and dig there" {
@@ -68,12 +67,12 @@ test "whatever the mouse can find out or do at a place, the keyboard can too" {
     keyboard.key_down("enter")
     keyboard.key_repeat("enter")
     keyboard.key_up("enter")
-    expect keyboard.texts(css("dd"))[..2] == mouse.texts(css("dd"))[..2]
+    expect figures(keyboard, [:burrows, :kept]) == figures(mouse, [:burrows, :kept])
     keyboard.press("escape")
   }
 
   wait(20s)
-  expect keyboard.texts(css("dd"))[..3] == ["10", "155", "1"]
+  expect figures(keyboard) == "10 155 1"
 }
 
 test "the cursor stays in the window, and goes with the focus or a change of size" {
@@ -86,7 +85,7 @@ test "the cursor stays in the window, and goes with the focus or a change of siz
   tab.press("tab")
   expect tab.is_focused("Dig") and tab.count(css(".cursor")) == 0
   tab.press("enter")
-  expect tab.texts(css("dd"))[..2] == ["11", "150"]
+  expect figures(tab, [:burrows, :kept]) == "11 150"
 
   tab.press("up")
   expect tab.count(css(".cursor")) == 1

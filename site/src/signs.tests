@@ -1,7 +1,6 @@
 import test_tabs { BrowserTab, css, wait }
-import ./card { hop, pick }
 import ./layout { door }
-import ./helpers/viewer { click_at, desk, open_page, phone }
+import ./helpers/viewer { click_at, desk, hop, open_page, phone, pick }
 import ./world { World }
 
 with test_tabs

@@ -2,7 +2,7 @@
 // A *place* is in the clearing's units, from the middle of the ring, and a *pixel* is from the top
 // left of the window.
 import shading { Vec2, vec2 }
-import test_tabs { BrowserTab, css, open_blank_tab, wait }
+import test_tabs { BrowserTab, becomes_true, css, open_blank_tab, wait }
 import ../layout
 
 // `scale` is the number of pixels in one unit of the clearing.
@@ -95,5 +95,25 @@ pub fn steer_to(tab: BrowserTab, right: Int, down: Int) {
 
   for _ in 0..down.abs() {
     tab.press(if down > 0 { "down" } else { "up" })
+  }
+}
+
+// ## A lesson
+
+pub fn pick(tab: BrowserTab, start: Vec2, color: Vec2) {
+  click_at(tab, start)
+  click_at(tab, color)
+}
+
+pub fn await_runner(tab: BrowserTab) {
+  expect becomes_true(10s, () => { tab.count(css(".ways")) + tab.count(css(".result")) == 1 })
+}
+
+// A fast runner can arrive so soon that the next click would make a double.
+pub fn hop(tab: BrowserTab, times: Int = 1) {
+  for _ in 0..times {
+    tab.click("Hop")
+    wait(600ms)
+    await_runner(tab)
   }
 }

@@ -1,7 +1,7 @@
 import shading { Vec2, vec2 }
 import test_tabs { BrowserTab, css, wait }
-import ./helpers/reading { figures }
-import ./helpers/viewer { Hand, click_at, open_page }
+import ./helpers/reading { card, figures, latest_news }
+import ./helpers/viewer { Hand, click_at, open_page, steer_to }
 import ./layout { door }
 import ./session { Pace, first_world }
 
@@ -42,6 +42,33 @@ test "a double click digs, retires or searches just once, at any pace and howeve
 
   wait(8s)
   expect figures(tab) == "10 138 12"
+}
+
+test "Enter at the cursor is a click, so two quick ones scatter twice but dig once" {
+  set_time_limit(3m)
+  tab = open_page()
+  steer_to(tab, 1, 0)
+  for _ in 0..2 { tab.press("enter") }
+  expect figures(tab) == "10 162 0"
+  wait(1s)
+  steer_to(tab, 32, 0)
+  for _ in 0..2 { tab.press("enter") }
+  expect figures(tab) == "11 162 0"
+  expect latest_news(tab)[1] == "8 nuts came from Fern, and 154 stayed put."
+}
+
+test "a click that picks nothing in a lesson isn't the first of a double" {
+  set_time_limit(3m)
+  tab = open_page()
+  tab.click("Lesson")
+  Hand.mouse.strike(tab, vec2(542, 100))
+  wait(1s)
+
+  // These are the grass, and the wheel just beside it.
+  Hand.mouse.strike(tab, vec2(672, 296))
+  wait(100ms)
+  Hand.mouse.strike(tab, vec2(680, 296))
+  expect card(tab)[0] == "At Poppy, 78° to go to reach 90°" and figures(tab) == "10 150 0"
 }
 
 // ## Anywhere on the page
@@ -173,5 +200,15 @@ test "a double click acts twice only if both clicks scatter" {
     hit(tab, hand, second)
     expect figures(tab) == after
     wait(600ms)
+  }
+}
+
+test "a third quick click is measured from the last that counted" {
+  set_time_limit(3m)
+  tab = open_page()
+  for burrows in ["9", "9", "9", "8", "8", "8", "7"] {
+    tab.click("Retire")
+    expect figures(tab, [:burrows]) == burrows
+    wait(200ms)
   }
 }

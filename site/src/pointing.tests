@@ -168,3 +168,18 @@ test "a finger slides to an exact color while a lesson is choosing" {
   tab.finger_up()
   expect card(tab)[0] == "At Poppy, 238° to go to reach 250°"
 }
+
+test "a pinch changes nothing, and a tap acts where the finger is lifted" {
+  set_time_limit(3m)
+  tab = open_page(hand: :finger)
+  Hand.finger.put_down(tab, vec2(495, 306))
+  Hand.finger.put_down(tab, vec2(505, 286), finger: 2)
+  Hand.finger.move_to(tab, vec2(445, 488))
+  Hand.finger.move_to(tab, vec2(542, 100), finger: 2)
+  for finger in [1, 2] { tab.finger_up(finger: finger) }
+  expect figures(tab) == "10 150 0"
+
+  // It comes down on the grass, and is lifted on the wheel.
+  Gesture { stops: [vec2(8, 0)] }.make(tab, vec2(672, 296))
+  expect figures(tab) == "11 150 0"
+}

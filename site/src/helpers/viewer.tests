@@ -52,10 +52,10 @@ pub fn Hand.put_down(self, tab: BrowserTab, pixel: Vec2, on: Str = "canvas", fin
   }
 }
 
-pub fn Hand.move_to(self, tab: BrowserTab, pixel: Vec2) {
+pub fn Hand.move_to(self, tab: BrowserTab, pixel: Vec2, finger: Int = 1) {
   (x, y) = (F64(pixel.x), F64(pixel.y))
   if self == :finger {
-    tab.finger_move(css("canvas"), x, y)
+    tab.finger_move(css("canvas"), x, y, finger: finger)
   } else {
     tab.point_at(css("canvas"), x, y)
   }

@@ -1,11 +1,11 @@
 import shading { vec2 }
 import test_tabs { css, open_tab, wait }
 import ./art/forest
+import ./helpers/worlds { run_for }
 import ./layout { door, place }
 import ./helpers/looking { look, look_across, look_along, look_around, open_drawn, watch }
 import ./helpers/reading { Figure, figures }
 import ./helpers/viewer { click_at, point_at }
-import ./world { World }
 
 with test_tabs
 
@@ -118,10 +118,6 @@ test "a shortcut to a ruin is dashed in red, until it's repaired" {
 }
 
 // The same touches give the same luck, so a twin of the page's world says where to look.
-fn run_twin(edit twin: World, tenths: Int) {
-  for _ in 0..tenths * 6 { twin.step() }
-}
-
 test "scattered nuts land in the clearing, and runners come for them" {
   set_time_limit(3m)
   tab = open_drawn()
@@ -129,12 +125,12 @@ test "scattered nuts land in the clearing, and runners come for them" {
   click_at(tab, vec2(0, 0))
   twin.scatter(vec2(0, 0), 6)
   watch(tab, 1500ms)
-  run_twin(edit twin, 15)
+  run_for(edit twin, 1500ms)
   fallen = twin.nuts.bodies.values().filter(body => body.stage is :lying)
   expect fallen.size == 6 and fallen.all(body => look(tab, body.at).is_tinted(body.hue))
 
   watch(tab, 1s)
-  run_twin(edit twin, 10)
+  run_for(edit twin, 1s)
   porter = twin.runners.min_by(runner => runner.at.length()) else panic("nobody came")
   expect porter.at.length() < 60
   expect look_around(tab, porter.feet() - vec2(0, 5)).any(seen => seen.is_fur())
@@ -148,12 +144,12 @@ test "a search draws bright chords, which fade and leave a flower" {
   click_at(tab, sought.at)
   twin.search(1)
   watch(tab, 4s)
-  run_twin(edit twin, 40)
+  run_for(edit twin, 4s)
   on_chord = twin.chords[0].from.mix(twin.chords[0].to, 0.4)
   expect look(tab, on_chord).brightness() > 220 and look(tab, on_chord).is_tinted(sought.hue)
 
   watch(tab, 12s)
-  run_twin(edit twin, 120)
+  run_for(edit twin, 12s)
 
   // The nut is green, and the thread that's left where the chord was is violet.
   expect look(tab, on_chord).g < 150

@@ -1,12 +1,9 @@
 import shading { vec2 }
+import ./helpers/worlds { run_for }
 import ./layout { door }
 import ./runner { Leg }
 import ./shortcuts { Reach }
 import ./threads
-
-fn run_for(edit world: World, seconds: Int) {
-  for _ in 0..seconds * 60 { world.step() }
-}
 
 fn is_up_to_date(world: World) -> Bool {
   world.ring.burrows.all((burrow, _) => {
@@ -45,10 +42,10 @@ test "a runner whose burrow retires carries on from its heir" {
 test "scouts teach a newcomer its shortcuts, and the others theirs to it" {
   var world = World([0, 50, 100, 250], [])
   world.dig(190)
-  run_for(edit world, 1)
+  run_for(edit world, 1s)
   expect not is_up_to_date(world)
 
-  run_for(edit world, 30)
+  run_for(edit world, 30s)
   expect is_up_to_date(world) and world.runners.is_empty() and world.chords.is_empty()
   expect world.ring.burrows[0].half == 190 and world.ring.burrows[190].half == 50
 }
@@ -72,11 +69,11 @@ test "a fallen nut is carried to the nearest burrow, and then by shortcuts to it
 test "a search leaves a chord for each hop, and the nut that it finds comes up as a flower" {
   var world = World([0, 50, 100, 190, 250], [240, 241])
   world.runners.push(Runner(:search(1), 241, 0))
-  run_for(edit world, 6)
+  run_for(edit world, 6s)
   expect world.chords.map(chord => (chord.from, chord.to))
     == [(door(0), door(190)), (door(190), door(250))]
 
-  run_for(edit world, 10)
+  run_for(edit world, 10s)
   expect world.garden.flowers.map(flower => flower.hue) == [241] and world.runners.is_empty()
   expect world.journal.entries[0].news == :found(241, [0, 190, 250])
   expect world.ring.nuts.keys() == [0] and world.nuts.bodies.keys() == [0]
@@ -85,9 +82,9 @@ test "a search leaves a chord for each hop, and the nut that it finds comes up a
 test "a search finds its nut, whenever the keeper retires" {
   var world = World([0, 50, 100, 190, 250], [240])
   world.runners.push(Runner(:search(0), 240, 0))
-  for _ in 0..each(0..60) * 6 { world.step() }
+  run_for(edit world, 100ms * each(0..60))
   world.retire(250)
-  run_for(edit world, 25)
+  run_for(edit world, 25s)
   expect world.ring.planted == 1
 }
 
@@ -102,13 +99,13 @@ test "a crowd of searches doesn't keep a fallen nut waiting" {
   var world = World([0, 100, 200], List.filled(30, 50))
   for nut in 0..30 { world.search(nut) }
   world.scatter(vec2(0, 0), 1)
-  run_for(edit world, 2)
+  run_for(edit world, 2s)
   expect world.runners.any(runner => runner.errand == :file(30))
 }
 
 test "a search draws a chord even when there are only two burrows" {
   var world = World([0, 180], [0])
   world.search(0)
-  run_for(edit world, 6)
+  run_for(edit world, 6s)
   expect world.chords.map(chord => (chord.from, chord.to)) == [(door(180), door(0))]
 }

@@ -1,12 +1,13 @@
 import random
 import ./deeds { Deed }
+import ./helpers/worlds { reshape }
 import ./nuts { Body }
 import ./plain_ring { PlainRing }
 import ./session
 import ./wheel { Hue }
 import ./world { World, most_nuts }
 
-const the_400_nuts: List<Hue> = List.filled_by(400, k => k * 137 % 360)
+const the_400_nuts = wheel.spread(400)
 
 fn settle(edit world: World) {
   world.step()
@@ -114,15 +115,6 @@ test "each opening hoard is one band that leads up to its door in order of color
     for _, other in world.nuts.bodies {
       expect other.berth?.burrow == door or band.all(body => (body.at - other.at).length() > 14)
     }
-  }
-}
-
-// Digs there if there's room, and otherwise retires that hue's keeper.
-fn reshape(edit world: World, site: Hue) {
-  if world.ring.has_room_at(site) {
-    world.dig(site)
-  } else {
-    world.retire(world.ring.keeper_of(site))
   }
 }
 

@@ -1,11 +1,8 @@
+import ./helpers/worlds { run_for }
 import ./layout { door }
 import ./session
 import ./ways { in_words }
 import ./world { World }
-
-fn run_for(edit world: World, seconds: Int) {
-  for _ in 0..seconds * 60 { world.step() }
-}
 
 fn pick(edit world: World, start: Hue, color: Hue) {
   expect world.teach(:choose) and world.teach(:door(start)) and world.teach(:color(color))
@@ -40,7 +37,7 @@ fn finish(edit world: World) -> Text {
 test "a run waits at each door, keeps its chords, and leaves every nut alone" {
   var world = opening_lesson(12, 250)
   hop(edit world)
-  run_for(edit world, 30)
+  run_for(edit world, 30s)
   expect card(world) == [
     "next door Azure 26° taken",
     "eighth Indigo 66° overshoots",
@@ -49,7 +46,7 @@ test "a run waits at each door, keeps its chords, and leaves every nut alone" {
   ]
 
   expect finish(edit world) == "3 hops and no dead ends, Poppy → Sky → Azure → Indigo"
-  run_for(edit world, 30)
+  run_for(edit world, 30s)
   expect run_of(world).chords.map(chord => (chord.from, chord.to, chord.life))
     == [(door(12), door(196), 1), (door(196), door(222), 1), (door(222), door(262), 1)]
   expect world.nuts.bodies == session.first_world().nuts.bodies and world.ring.planted == 0
@@ -64,7 +61,7 @@ test "Hop does nothing unless the runner is waiting with a color, and picks only
   expect not world.teach(:hop) and not world.teach(:again)
   expect world.teach(:color(150)) and not world.teach(:door(48)) and not world.teach(:color(9))
   expect world.teach(:hop) and not world.teach(:hop)
-  run_for(edit world, 5)
+  run_for(edit world, 5s)
   expect finish(edit world) == "2 hops and no dead ends, Poppy → Fern → Mint"
   expect not world.teach(:hop)
 }
@@ -92,7 +89,7 @@ test "a runner whose door retires goes to the heir, and the card follows a new b
   hop(edit world)
   world.retire(196)
   expect card(world).is_empty() and not world.teach(:hop)
-  run_for(edit world, 2)
+  run_for(edit world, 2s)
   expect card(world)[0] == "next door Indigo 40° taken" and run_of(world).runner.at == door(222)
 
   world.dig(240)
@@ -114,7 +111,7 @@ test "a run ends when its door comes to keep the color, and Again starts from th
   world.retire(12)
   expect run_of(world).is_over
   world.retire(48)
-  run_for(edit world, 2)
+  run_for(edit world, 2s)
   expect finish(edit world) == "0 hops and no dead ends, Amber"
   expect world.teach(:again) and run_of(world).is_over
   expect finish(edit world) == "0 hops and no dead ends, Saffron"
@@ -144,7 +141,7 @@ test "a runner who turns back to a door that has retired too goes on to its heir
   expect world.teach(:hop)
   world.retire(196)
   world.retire(12)
-  run_for(edit world, 8)
+  run_for(edit world, 8s)
   expect run_of(world).trip == Trip { doors: [12, 48], dead_ends: 1 }
   expect lesson_of(world).door() == 48
 }
@@ -163,7 +160,7 @@ test "Again in the middle of a run keeps the last finished result, and Choose fo
   expect world.teach(:again) and lesson_of(world).last_trip is none
   _ = finish(edit world)
   expect world.teach(:again) and world.teach(:hop)
-  run_for(edit world, 1)
+  run_for(edit world, 1s)
   expect world.teach(:again) and run_of(world).chords.is_empty()
   expect run_of(world).runner.at == door(12)
   expect lesson_of(world).last_trip == Trip { doors: [12, 196, 222, 262] }
@@ -176,7 +173,7 @@ test "a shortcut to a ruin waits to be tried, and Repair then shortens the run" 
   var world = opening_lesson(12, 250)
   _ = finish(edit world)
   world.retire(196)
-  run_for(edit world, 60)
+  run_for(edit world, 60s)
   expect to_repair(world) == 5 and world.runners.is_empty()
 
   expect world.teach(:again) and card(world)[3] == "half Sky 184° ruin taken"
@@ -187,7 +184,7 @@ test "a shortcut to a ruin waits to be tried, and Repair then shortens the run" 
   expect lesson_of(world).last_trip == Trip { doors: [12, 196, 222, 262] }
 
   expect world.teach(:repair)
-  run_for(edit world, 60)
+  run_for(edit world, 60s)
   expect to_repair(world) == 0 and world.teach(:again)
   expect finish(edit world) == "2 hops and no dead ends, Poppy → Azure → Indigo"
 }
@@ -196,22 +193,22 @@ test "scouts wait again once all is repaired, or if it already was, until the le
   var world = opening_lesson(12, 250)
   expect world.teach(:repair)
   world.retire(196)
-  run_for(edit world, 30)
+  run_for(edit world, 30s)
   expect to_repair(world) == 5
 
   // This asks before the threads have caught up with the ledger.
   world.dig(196)
-  run_for(edit world, 1)
+  run_for(edit world, 1s)
   world.retire(70)
   expect world.teach(:repair)
-  run_for(edit world, 60)
+  run_for(edit world, 60s)
   expect to_repair(world) == 0
 
   world.retire(196)
-  run_for(edit world, 30)
+  run_for(edit world, 30s)
   expect to_repair(world) > 0 and world.runners.is_empty()
   world.toggle_lesson()
-  run_for(edit world, 60)
+  run_for(edit world, 60s)
   expect to_repair(world) == 0
 }
 
@@ -222,7 +219,7 @@ test "runners that are out finish during a lesson, and the viewer's deeds play o
   world.toggle_lesson()
   world.search(0)
   world.scatter(door(0) / 2, 6)
-  run_for(edit world, 60)
+  run_for(edit world, 60s)
   expect to_repair(world) == 4 and world.ring.planted == 1 and world.runners.is_empty()
   expect world.nuts.bodies.count((_, body) => body.stage is :hoarded) == 155
 }
@@ -232,7 +229,7 @@ test "a keeper comes back with a shortcut to someone who had retired before it" 
   world.toggle_lesson()
   world.retire(196)
   world.retire(12)
-  run_for(edit world, 60)
+  run_for(edit world, 60s)
   world.bring_back()
   expect world.teach(:door(12))
   expect card(world)
@@ -245,8 +242,8 @@ test "a runner who's hopping to a ruin finds the keeper who came back, and meets
   var world = opening_lesson(12, 250)
   world.retire(196)
   expect world.teach(:hop)
-  run_for(edit world, 1)
+  run_for(edit world, 1s)
   world.bring_back()
-  run_for(edit world, 5)
+  run_for(edit world, 5s)
   expect finish(edit world) == "3 hops and no dead ends, Poppy → Sky → Azure → Indigo"
 }

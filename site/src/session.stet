@@ -12,9 +12,7 @@ import ./whims { Whims }
 import ./world { World, step_seconds }
 
 const first_burrows: List<Hue> = [12, 48, 70, 118, 150, 196, 222, 262, 305, 334]
-
-// Steps of 137 degrees spread colors evenly around the wheel.
-const first_nuts: List<Hue> = List.filled_by(150, k => k * 137 % 360)
+const first_nuts = wheel.spread(150)
 
 // Nuts lie farther apart than this, so the cursor can stop on any of them.
 const cursor_step: F32 = 3

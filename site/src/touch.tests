@@ -1,10 +1,11 @@
 import ./art/cast
 import ./deeds { Deed }
+import ./helpers/worlds { run_for }
 import ./layout { door, place }
 
 fn settled(burrows: [Hue], stock: [Hue]) -> World {
   var world = World(burrows, stock)
-  for _ in 0..60 { world.step() }
+  run_for(edit world, 1s)
   world
 }
 
@@ -27,7 +28,7 @@ test "the last burrow can't be retired" {
   expect intent_at(settled([30], []), door(30)) == :last_burrow
 }
 
-test "a double click digs or retires just once" {
+test "a touch leaves a mound alone while it's still rising or falling" {
   var world = settled([0, 90], [])
   for point in [door(200), door(200), door(90), door(90)] {
     intent_at(world, point).carry_out(edit world)

@@ -26,6 +26,10 @@ pub fn apart(a: Hue, b: Hue) -> Hue {
   min(clockwise(a, b), clockwise(b, a))
 }
 
+// This many hues, spread evenly around the wheel however few they are. Steps of 137 degrees do
+// that, and meet every hue before they repeat one.
+pub fn spread(count: Size) -> List<Hue> { List.filled_by(count, k => k * 137 % degrees) }
+
 // An arc leaves out the hue that it starts after, and includes its end. If those are the same, it's
 // the whole wheel.
 pub data Arc { after: Hue, end: Hue }
@@ -46,6 +50,7 @@ pub fn Arc.gap_to(self, hue: Hue) -> Hue {
 expect clockwise(350, 10) == 20 and clockwise(10, 350) == 340 and clockwise(7, 7) == 0
 expect turned(350, 45) == 35
 expect apart(350, 10) == 20 and apart(10, 350) == 20
+expect spread(4) == [0, 137, 274, 51] and Set.of(spread(360)).size == 360
 expect Arc { after: 350, end: 10 }.size() == 20 and Arc { after: 9, end: 9 }.size() == 360
 
 expect [348, 350, 351, 10, 11].map(hue => Arc { after: 350, end: 10 }.gap_to(Hue(hue)))

@@ -1,3 +1,4 @@
+import ./helpers/worlds { run_for }
 import ./wheel { Hue }
 import ./world { step_seconds }
 
@@ -39,7 +40,7 @@ test "a keeper who retired by itself can be brought back, however long ago that 
   whims.step(edit world, 11)
   gone =
     burrows.first_where(burrow => not world.ring.burrows.has(burrow)) else panic("nobody retired")
-  for _ in 0..5 * 60 * 60 { world.step() }
+  run_for(edit world, 5m)
   expect Deed.bring_back.somewhere(edit world) == :bring_back
   world.bring_back()
   expect world.ring.burrows.size == 20 and world.ring.burrows[gone] == before[gone]

@@ -1,14 +1,11 @@
 import ./deeds { Deed }
+import ./helpers/worlds { run_for, steps_in }
 import ./layout
 import ./lesson { Request }
 import ./onlooker { Onlooker, Sight }
 import ./plain_ring { PlainRing }
 import ./session
 import ./touch { Intent }
-
-fn run_for(edit world: World, seconds: Int) {
-  for _ in 0..seconds * 60 { world.step() }
-}
 
 // The door that each nut leads up to or lies just past, which is whose it looks to be.
 fn seen_keepers(world: World) -> List<Hue> {
@@ -43,9 +40,9 @@ test "retiring sends a hoard next door, a hop at a time" {
 test "nuts that are already migrating follow a second handover" {
   var world = World([40, 200, 300], [100, 150])
   world.retire(200)
-  run_for(edit world, 2)
+  run_for(edit world, 2s)
   world.dig(120)
-  run_for(edit world, 10)
+  run_for(edit world, 10s)
   expect seen_keepers(world) == [120, 300]
 }
 
@@ -59,7 +56,7 @@ fn bring_back(edit world: World) -> Text {
 test "a keeper who comes back takes its nuts, except one that has been planted" {
   var world = session.first_world()
   world.retire(118)
-  run_for(edit world, 20)
+  run_for(edit world, 20s)
   expect world.nuts.bodies.count((_, body) => body.stage is :hoarded and body.berth?.burrow == 150)
     == 20 + 13
   world.search(
@@ -69,7 +66,7 @@ test "a keeper who comes back takes its nuts, except one that has been planted" 
   while world.ring.planted == 0 { world.step() }
   expect bring_back(edit world) == "Fern came back: 19 nuts came from Mint, and 130 stayed put."
   expect world.ring.nuts.size == 149 and world.ring.planted == 1
-  run_for(edit world, 60)
+  run_for(edit world, 60s)
   expect is_at_rest(world)
   expect_every_nut_home(world)
 }
@@ -100,9 +97,9 @@ test "a keeper who's brought straight back finds everything as it was, wrong sho
   newcomer: Hue,
   near: Hue,
 ) {
-  var world = World([0, 180] + others, List.filled_by(40, k => k * 137 % 360))
+  var world = World([0, 180] + others, wheel.spread(40))
   world.dig(newcomer)
-  run_for(edit world, 1)
+  run_for(edit world, 1s)
   var twin = copy world
   world.retire(world.ring.keeper_of(near))
   world.bring_back()
@@ -125,14 +122,6 @@ data Move { deed: Deed, tenths: Int where 0 <= it <= 15, site: Site = :roomy }
 // Where to dig. The button picks a roomy place, but a touch can pick any, even the latest ruin.
 type Site = roomy | at(Hue) | ruin
 
-fn Move.intent(self, edit world: World, ruin: Hue) -> Intent {
-  match (@deed, @site) {
-    (:dig, :at(hue)) => :dig(hue)
-    (:dig, :ruin) => :dig(ruin)
-    else => @deed.somewhere(edit world)
-  }
-}
-
 fn is_at_rest(world: World) -> Bool {
   world.runners.is_empty()
     and world.threads.needing_repair().is_empty()
@@ -152,25 +141,55 @@ fn expect_every_nut_home(world: World) {
   }
 }
 
-// The onlooker checks each frame on the way, and this checks where everything ends up.
-fn play(edit onlooker: Onlooker, moves: [Move]) {
-  var searches = 0, ruin: Hue = 0
-  for move in moves {
-    intent = move.intent(edit onlooker.world, ruin)
-    if intent is :search(_) { searches += 1 }
-    if intent is :retire(burrow) { ruin = burrow }
-    onlooker.act(intent)
-    for _ in 0..move.tenths * 6 { onlooker.step() }
+// A player does deeds while an onlooker checks each frame. It remembers the latest `ruin`, to dig
+// there, and counts its `searches`, to know how many nuts should be planted.
+data Player { onlooker: Onlooker, ruin: Hue = 0, searches: Int = 0 }
+
+fn Player.new(burrows: [Hue], stock: [Hue], seed: Int = 1) -> Player {
+  Player { onlooker: Onlooker(burrows, stock, seed: seed) }
+}
+
+fn Player.perform(edit self, deed: Deed, site: Site) {
+  intent: Intent = match (deed, site) {
+    (:dig, :at(hue)) => :dig(hue)
+    (:dig, :ruin) => :dig(@ruin)
+    else => deed.somewhere(edit @onlooker.world)
   }
 
+  if intent is :search(_) { @searches += 1 }
+  if intent is :retire(burrow) { @ruin = burrow }
+  @onlooker.act(intent)
+}
+
+fn Player.watch(edit self, time: Duration) {
+  for _ in 0..steps_in(time) { @onlooker.step() }
+}
+
+// Waits for everything to come to rest, hopping on to the end of any lesson's run, and then checks
+// where it has all ended up.
+fn Player.finish(edit self) {
   for _ in 0..600 {
-    for _ in 0..60 { onlooker.step() }
-    if is_at_rest(onlooker.world) { break }
+    if @onlooker.world.lesson is not none { @onlooker.teach(:hop) }
+    @watch(1s)
+    world = @onlooker.world
+    is_running = world.lesson?.run is some(run) and run.color is not none and not run.is_over
+    if is_at_rest(world) and not is_running {
+      expect @onlooker.is_up_to_date() and world.ring.planted == @searches
+      expect_every_nut_home(world)
+      return
+    }
   }
 
-  expect is_at_rest(onlooker.world) and onlooker.world.ring.planted == searches
-  expect onlooker.is_up_to_date()
-  expect_every_nut_home(onlooker.world)
+  panic("the world never came to rest")
+}
+
+fn Player.play(edit self, moves: [Move]) {
+  for move in moves {
+    @perform(move.deed, move.site)
+    @watch(100ms * move.tenths)
+  }
+
+  @finish()
 }
 
 test "whatever is done, every search succeeds, every nut gets home and every shortcut is repaired" (
@@ -178,13 +197,13 @@ test "whatever is done, every search succeeds, every nut gets home and every sho
   seed: u8,
 ) {
   set_time_limit(3m)
-  var onlooker = Onlooker([20, 90, 130, 200, 300], [0, 20, 21, 100, 150, 250, 299], seed: seed)
-  play(edit onlooker, moves)
+  var player = Player([20, 90, 130, 200, 300], [0, 20, 21, 100, 150, 250, 299], seed: seed)
+  player.play(moves)
 }
 
 test "that holds when a full ring is crowded with burrows, and then cut down to one" {
   set_time_limit(3m)
-  var onlooker = Onlooker([0], List.filled_by(200, k => k * 137 % 360))
+  var player = Player([0], wheel.spread(200))
   var moves = List<Move>()
   for deed in [Deed.dig, Deed.retire] {
     for _ in 0..30 {
@@ -196,13 +215,13 @@ test "that holds when a full ring is crowded with burrows, and then cut down to 
     }
   }
 
-  play(edit onlooker, moves)
-  expect onlooker.world.ring.burrows.size == 1
+  player.play(moves)
+  expect player.onlooker.world.ring.burrows.size == 1
 }
 
 test "that holds in a long, busy run, in which runners meet everything that they can" {
   set_time_limit(3m)
-  var onlooker = Onlooker(List.filled_by(12, k => k * 30), List.filled_by(60, k => k * 137 % 360))
+  var player = Player(List.filled_by(12, k => k * 30), wheel.spread(60))
   var moves = List<Move>()
   for round in 0..24 {
     moves.extend([
@@ -223,47 +242,29 @@ test "that holds in a long, busy run, in which runners meet everything that they
     ])
   }
 
-  play(edit onlooker, moves)
-  expect Sight.all.filter(sight => not onlooker.sights.has(sight)).is_empty()
+  player.play(moves)
+  expect Sight.all.filter(sight => not player.onlooker.sights.has(sight)).is_empty()
 }
 
 // A lesson is asked for something, and then a deed may catch its runner at the door or halfway.
 data Turn { request: Request, deed: Deed?, site: Site, tenths: Int where 0 <= it <= 15 }
 
 // Returns the most dead ends that any run met.
-fn play_lesson(edit onlooker: Onlooker, turns: [Turn]) -> Int {
-  onlooker.world.toggle_lesson()
-  var searches = 0, ruin: Hue = 0, dead_ends = 0
+fn Player.play_lesson(edit self, turns: [Turn]) -> Int {
+  @onlooker.world.toggle_lesson()
+  var dead_ends = 0
   for turn in turns {
-    onlooker.teach(turn.request)
-    if turn.deed is some(deed) {
-      intent = Move { deed, tenths: 0, site: turn.site }.intent(edit onlooker.world, ruin)
-      if intent is :search(_) { searches += 1 }
-      if intent is :retire(burrow) { ruin = burrow }
-      onlooker.act(intent)
-    }
-
-    for _ in 0..turn.tenths * 6 { onlooker.step() }
-    onlooker.teach(:hop)
-    for _ in 0..turn.tenths * 6 { onlooker.step() }
-    dead_ends = max(dead_ends, onlooker.world.lesson?.run?.trip.dead_ends else 0)
+    @onlooker.teach(turn.request)
+    if turn.deed is some(deed) { @perform(deed, turn.site) }
+    @watch(100ms * turn.tenths)
+    @onlooker.teach(:hop)
+    @watch(100ms * turn.tenths)
+    dead_ends = max(dead_ends, @onlooker.world.lesson?.run?.trip.dead_ends else 0)
   }
 
-  // Hopping on ends any run, and Repair mends every shortcut.
-  onlooker.teach(:repair)
-  for _ in 0..600 {
-    onlooker.teach(:hop)
-    for _ in 0..60 { onlooker.step() }
-    is_running =
-      onlooker.world.lesson?.run is some(run) and run.color is not none and not run.is_over
-    if is_at_rest(onlooker.world) and not is_running {
-      expect onlooker.is_up_to_date() and onlooker.world.ring.planted == searches
-      expect_every_nut_home(onlooker.world)
-      return dead_ends
-    }
-  }
-
-  panic("the lesson never came to rest")
+  @onlooker.teach(:repair)
+  @finish()
+  dead_ends
 }
 
 test "whatever is done in a lesson, its card and its runner agree with a plain ring" (
@@ -273,7 +274,7 @@ test "whatever is done in a lesson, its card and its runner agree with a plain r
   seed: u8,
 ) {
   set_time_limit(3m)
-  var onlooker = Onlooker([20, 90, 130, 200, 300], [0, 20, 21, 100, 150, 250, 299], seed: seed)
+  var player = Player([20, 90, 130, 200, 300], [0, 20, 21, 100, 150, 250, 299], seed: seed)
   picks = [Request.door(start), :color(color)].map(request => Turn {
     request,
     deed: none,
@@ -281,12 +282,12 @@ test "whatever is done in a lesson, its card and its runner agree with a plain r
     tenths: 0,
   })
 
-  _ = play_lesson(edit onlooker, picks + turns)
+  _ = player.play_lesson(picks + turns)
 }
 
 test "that holds in a long lesson, while burrows keep retiring and being dug again" {
   set_time_limit(3m)
-  var onlooker = Onlooker(List.filled_by(8, k => k * 45), List.filled_by(20, k => k * 137 % 360))
+  var player = Player(List.filled_by(8, k => k * 45), wheel.spread(20))
   var turns = List<Turn>()
   for round in 0..40 {
     site: Site = if round % 2 == 0 { :ruin } else { :roomy }
@@ -299,12 +300,12 @@ test "that holds in a long lesson, while burrows keep retiring and being dug aga
     ])
   }
 
-  expect play_lesson(edit onlooker, turns) > 0
+  expect player.play_lesson(turns) > 0
 }
 
 test "that holds while keepers retire and come back, at the runner's door and ahead of it" {
   set_time_limit(3m)
-  var onlooker = Onlooker(List.filled_by(4, k => k * 90), List.filled_by(20, k => k * 137 % 360))
+  var player = Player(List.filled_by(4, k => k * 90), wheel.spread(20))
   var turns = List<Turn>()
   for round in 0..40 {
     turns.extend([
@@ -326,5 +327,5 @@ test "that holds while keepers retire and come back, at the runner's door and ah
     ])
   }
 
-  expect play_lesson(edit onlooker, turns) > 0 and onlooker.sights.has(:coming_back)
+  expect player.play_lesson(turns) > 0 and player.onlooker.sights.has(:coming_back)
 }

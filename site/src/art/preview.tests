@@ -1,3 +1,4 @@
+import ../helpers/worlds { reshape, run_for }
 import ../journal { News }
 import ../wheel { Hue }
 import ./beams { Beam }
@@ -53,7 +54,7 @@ fn drawn_threads(world: World, intent: Intent) -> List<Beam> {
 test "hovering on a newcomer shows its shortcuts" {
   var world = World([40, 100, 250], [])
   world.dig(80)
-  for _ in 0..60 { world.step() }
+  run_for(edit world, 1s)
   expect drawn_threads(world, :retire(80)) != drawn_threads(world, :nothing)
 }
 
@@ -63,14 +64,7 @@ test "hovering makes a keeper's shortcuts bolder, whatever their condition, and 
   sites: List<Hue>,
 ) {
   var world = World([first] + others, [])
-  for site in sites {
-    if world.ring.has_room_at(site) {
-      world.dig(site)
-    } else {
-      world.retire(world.ring.keeper_of(site))
-    }
-  }
-
+  for site in sites { reshape(edit world, site) }
   world.step()
   plain = drawn_threads(world, :nothing)
   for burrow, _ in world.ring.burrows {

@@ -3,11 +3,10 @@ import ./helpers/worlds { run_for }
 import ./layout { door }
 import ./runner { Leg }
 import ./shortcuts { Reach }
-import ./threads
 
 fn is_up_to_date(world: World) -> Bool {
   world.ring.burrows.all((burrow, _) => {
-    Reach.all.all(reach => threads.condition_of(world.ring, burrow, reach) == :sound)
+    Reach.all.all(reach => world.ring.condition_of(burrow, reach) == :sound)
   })
 }
 

@@ -6,7 +6,6 @@ import ./ring { Ring, is_first_from }
 import ./route
 import ./runner { Leg, Runner }
 import ./shortcuts { Reach }
-import ./threads
 import ./ways { Offer }
 import ./wheel { Hue }
 
@@ -112,9 +111,9 @@ pub fn Lesson.step(edit self, ring: Ring, seconds: F32) -> Leg? {
 
 // The threads wouldn't do for this, since they're a step behind the ledger.
 fn needs_repair(ring: Ring) -> Bool {
-  ring.burrows.any((burrow, _) => {
-    Reach.all.any(reach => threads.condition_of(ring, burrow, reach) != :sound)
-  })
+  ring.burrows.any(
+    (burrow, _) => Reach.all.any(reach => ring.condition_of(burrow, reach) != :sound)
+  )
 }
 
 // Until there's a color, the runner wears its door's.

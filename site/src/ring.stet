@@ -248,6 +248,21 @@ pub fn Ring.right_end(self, burrow: Hue, reach: Reach) -> Hue {
   @keeper_of(reach.aim_from(burrow))
 }
 
+// An outdated shortcut leads to an open burrow, but not to the right one. A broken one leads to a
+// burrow that has retired.
+pub type Condition = sound | outdated | broken
+
+pub fn Ring.condition_of(self, burrow: Hue, reach: Reach) -> Condition {
+  end = @burrows[burrow].end(reach)
+  if end == @right_end(burrow, reach) {
+    :sound
+  } else if @burrows.has(end) {
+    :outdated
+  } else {
+    :broken
+  }
+}
+
 // Points one shortcut at the first burrow that's at least its reach away.
 pub fn Ring.repair(edit self, burrow: Hue, reach: Reach) {
   claim never panics

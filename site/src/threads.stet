@@ -2,13 +2,9 @@
 // repaired.
 import shading { saturate }
 import ./layout
-import ./ring { Ring }
+import ./ring { Condition, Ring }
 import ./shortcuts { Reach }
 import ./wheel { Hue }
-
-// An outdated shortcut leads to an open burrow, but not to the right one. A broken one leads to a
-// burrow that has retired.
-pub type Condition = sound | outdated | broken
 
 // `end` is in degrees. `gleam` is 1 while the thread swings, and then fades.
 pub data Thread {
@@ -41,17 +37,6 @@ pub fn Threads.needing_repair(self) -> List<Thread> {
   @all.filter(thread => thread.condition != :sound)
 }
 
-pub fn condition_of(ring: Ring, burrow: Hue, reach: Reach) -> Condition {
-  end = ring.burrows[burrow].end(reach)
-  if end == ring.right_end(burrow, reach) {
-    :sound
-  } else if ring.burrows.has(end) {
-    :outdated
-  } else {
-    :broken
-  }
-}
-
 fn Thread.step(edit self, ring: Ring, seconds: F32) {
   known = ring.burrows.get(@burrow) else {
     // Nobody repairs a retired keeper's shortcuts, which just fade away.
@@ -63,5 +48,5 @@ fn Thread.step(edit self, ring: Ring, seconds: F32) {
   @end += turn * seconds * 4
   @gleam = saturate(@gleam + (if turn.abs() > 1 { seconds * 6 } else { seconds * -0.7 }))
   @presence = saturate(@presence + seconds)
-  @condition = condition_of(ring, @burrow, @reach)
+  @condition = ring.condition_of(@burrow, @reach)
 }

@@ -1,8 +1,7 @@
 // The four ways from a door, and what a runner makes of each, as a lesson's card lists them.
-import ./ring { Ring, is_first_from }
+import ./ring { Condition, Ring, is_first_from }
 import ./route
 import ./shortcuts { Reach }
-import ./threads { Condition }
 import ./wheel { Hue, clockwise }
 
 pub table Way | label: Str  | reach: Reach? {
@@ -64,7 +63,7 @@ spec fn tells_of(offer: Offer, end: Hue, aim: Hue, ring: Ring) -> Bool {
 
 fn offer_of(ring: Ring, here: Hue, way: Way, color: Hue?) -> Offer {
   (end, condition) = match way.reach {
-    some(reach) => (ring.burrows[here].end(reach), threads.condition_of(ring, here, reach))
+    some(reach) => (ring.burrows[here].end(reach), ring.condition_of(here, reach))
     none => (ring.next_door(here), Condition.sound)
   }
 

@@ -93,8 +93,9 @@ fn Lesson.hop(edit self, ring: Ring) -> Bool {
   true
 }
 
-// Digging or retiring may end the run, or take away the door where the runner waits.
-pub fn Lesson.follow(edit self, ring: Ring) {
+// A retirement may take away the door where the runner waits, or end the run by handing that door
+// the color.
+pub fn Lesson.follow_retirement(edit self, ring: Ring) {
   door = @door() else return
   if not @is_choosing() {
     if edit @run is some(run) { run.call_at(door, ring) }

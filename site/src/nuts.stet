@@ -128,7 +128,9 @@ fn Nuts.hand_over(edit self, ring: Ring) {
   }
 }
 
-// A nut that has changed hands still lies in its old hollow until its turn comes.
+// A nut that has changed hands still lies in its old hollow until its turn comes. Only its position
+// shows that: its berth is already the new one, and a nut that changes hands in the middle of a
+// journey waits for its turn too. A nut that arrives is put exactly on its hollow, so they match.
 pub fn Body.lies_in_hoard(self) -> Bool {
   @stage is :hoarded or (@stage is :migrating(_) and hoards.has_hollow_at(@at))
 }

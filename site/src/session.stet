@@ -38,6 +38,10 @@ pub var window = window_size()
 var pressed = Map<Int, Press>()
 var clicks = Clicks()
 var whims = Whims()
+
+// At 60 frames a second, a frame is about one step long. From 0, each would end right on a step's
+// edge, and a little jitter would give one frame no step and the next two. A quarter of a step
+// keeps clear of that edge, at 120 frames a second too.
 var unspent_seconds: F32 = step_seconds / 4
 
 pub live intent: Intent = if @pointer is some(seen) {

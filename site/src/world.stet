@@ -109,9 +109,9 @@ pub fn World.bring_back(edit self) {
   if @ring.bring_back() { @welcome(burrow, :returner) }
 }
 
-// Catches up with a burrow that the ledger has just opened.
+// Catches up with a burrow that the ledger has just opened. A lesson needn't hear of it, since no
+// door closes, and no other burrow gains a color.
 fn World.welcome(edit self, hue: Hue, arrival: Arrival) {
-  if edit @lesson is some(open) { open.follow(@ring) }
   @bursts.push(Burst { kind: :earth, at: layout.door(hue), hue, radius: 34 })
   moved = @ring.count_in(@ring.arc_of(hue))
   @journal.add(:opened(hue, arrival, @ring.next_door(hue), moved, @ring.nuts.size - moved))
@@ -134,7 +134,7 @@ pub fn World.retire(edit self, burrow: Hue) {
   }
 
   if not @ring.retire(burrow) { return }
-  if edit @lesson is some(open) { open.follow(@ring) }
+  if edit @lesson is some(open) { open.follow_retirement(@ring) }
   @bursts.push(Burst { kind: :earth, at: layout.door(burrow), hue: burrow, radius: 24 })
   @journal.add(:retired(burrow, @ring.keeper_of(burrow), @ring.count_in(@ring.arc_of(burrow))))
 }

@@ -1,9 +1,8 @@
 // What a touch means. There are no tools to choose among, since it depends on what's touched.
-import shading { Vec2, vec2 }
-import ./art/cast
-import ./layout { ring_radius }
+import shading { Vec2 }
 import ./names { name_of }
 import ./ring { NutId, Ring }
+import ./spots { spot_at }
 import ./wheel { Arc, Hue }
 import ./world { World, most_nuts }
 
@@ -30,12 +29,6 @@ pub type Intent =
 
 const handful = 6
 
-// About how large they're drawn. A nut reaches this far with its stalk.
-const nut_radius: F32 = 3.7
-const keeper_half_width: F32 = 5
-
-type Spot = burrow(Hue) | nut(NutId) | wheel(Hue) | grass
-
 pub fn intent_at(world: World, point: Vec2) -> Intent {
   // A touch picks while a lesson is choosing, and only then.
   claim result.is_pick() == world.is_choosing()
@@ -43,9 +36,7 @@ pub fn intent_at(world: World, point: Vec2) -> Intent {
   if world.is_choosing() { return pick_at(world, point) }
 
   // A mound that's still rising or falling is left alone, so a touch that's late doesn't undo it.
-  is_unsettled =
-    world.mounds.all.any(mound => is_on_mound(point, mound.hue) and mound.is_changing())
-  if is_unsettled and nut_seen_at(world, point) is none { return :nothing }
+  if spots.is_on_changing_mound(world, point) { return :nothing }
 
   match spot_at(world, point) {
     :burrow(burrow) => if world.ring.burrows.size > 1 { :retire(burrow) } else { :last_burrow }
@@ -65,57 +56,6 @@ fn pick_at(world: World, point: Vec2) -> Intent {
     :wheel(hue) if has_door => :pick_color(hue)
     else => :no_pick
   }
-}
-
-fn spot_at(world: World, point: Vec2) -> Spot {
-  if burrow_at(world.ring, point) is some(burrow) {
-    if nut_seen_at(world, point) is some(nut) { return :nut(nut) }
-    return :burrow(burrow)
-  }
-
-  if nut_near(world, point, 7) is some(nut) { return :nut(nut) }
-  if (point.length() - ring_radius).abs() < 12 { :wheel(layout.hue_at(point)) } else { :grass }
-}
-
-// Where two overlap, the lower one is in front.
-fn burrow_at(ring: Ring, point: Vec2) -> Hue? {
-  ring.burrows.keys()
-    .filter(burrow => is_on_mound(point, burrow))
-    .max_by(burrow => layout.door(burrow).y)
-}
-
-// The keeper who sits on top counts as part of the mound.
-fn is_on_mound(point: Vec2, burrow: Hue) -> Bool {
-  ((point - layout.door(burrow) + vec2(0, 6)) / vec2(11, 14)).length() < 1
-}
-
-// A keeper hides a hoarded nut just where it's drawn, leaving out the tip of its nose.
-fn nut_seen_at(world: World, point: Vec2) -> NutId? {
-  nut = try nut_near(world, point, nut_radius)
-  time = F32(world.time)
-  is_hidden = world.nuts.bodies[nut].stage is :hoarded and world.mounds.all.any(mound => {
-    mound.is_open
-      and (point.x - layout.door(mound.hue).x).abs() < keeper_half_width
-      and cast.keeper(mound, time).covers(point, time)
-  })
-
-  if is_hidden { none } else { nut }
-}
-
-// Every nut that lies in a hoard counts, or a touch on it would go to whatever is beside it. A nut
-// may arrive in a hollow before another has left it, and then the one that's leaving is drawn on
-// top.
-fn nut_near(world: World, point: Vec2, reach: F32) -> NutId? {
-  near = world.nuts.bodies.filter_map((id, body) => {
-    distance = (body.at - point).length()
-    if distance < reach and body.lies_in_hoard() {
-      (distance, body.stage is :hoarded, id)
-    } else {
-      none
-    }
-  })
-
-  near.min_by(((distance, is_beneath, _)) => (distance, is_beneath))?.2
 }
 
 // A touch that's a little too near a neighbor digs at the nearest place that has room.

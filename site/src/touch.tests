@@ -1,3 +1,4 @@
+import shading { vec2 }
 import ./art/cast
 import ./deeds { Deed }
 import ./helpers/worlds { run_for }

@@ -1,29 +1,39 @@
-// The five things that can be done to the ring, for when nobody has pointed at where.
+// The five things that can be done to the ring, and where they're done when nobody has pointed.
+import ./intents { Intent }
 import ./layout
+import ./refusals { Refusal }
 import ./ring { elbow_room }
-import ./touch { Intent }
 import ./wheel { Hue, apart }
 import ./world { World, most_nuts }
 
 pub type Deed = dig | retire | bring_back | scatter | search
 
+// What stands in the way of a deed, wherever it would be done.
+pub fn Deed.refusal(self, world: World) -> Refusal? {
+  match self {
+    :retire if world.ring.burrows.size == 1 => :last_burrow
+    :bring_back => {
+      burrow = world.ring.retiree?.burrow else return :nobody_retired
+      if world.ring.has_room_at(burrow) { none } else { :crowded_out(burrow) }
+    }
+    :scatter if world.ring.nuts.size >= most_nuts => :full
+    :search if not world.nuts.bodies.any((_, body) => body.stage is :hoarded) => :bare
+    else => none
+  }
+}
+
 // Chooses a place at random, from those where the deed can be done. Bringing back has only one.
 // A dig leaves room for a burrow at `spared`.
 pub fn Deed.somewhere(self, edit world: World, spared: Hue? = none) -> Intent {
+  if @refusal(world) is some(refusal) { return :refused(refusal) }
   match self {
-    :dig => :dig(site_to_dig(edit world, spared) else return :crowded)
-    :retire if world.ring.burrows.size == 1 => :last_burrow
+    :dig => :dig(site_to_dig(edit world, spared) else return :refused(:crowded))
     :retire => :retire(world.luck.choice(world.ring.burrows.keys()) else return :nothing)
-    :bring_back => {
-      burrow = world.ring.retiree?.burrow else return :nobody_retired
-      if world.ring.has_room_at(burrow) { :bring_back } else { :crowded_out(burrow) }
-    }
-    :scatter if world.ring.nuts.size == most_nuts => :full
+    :bring_back => :bring_back
     :scatter => :scatter(layout.place(world.chance() * 360, 165))
-    :search if not world.nuts.bodies.any((_, body) => body.stage is :hoarded) => :bare
     :search => {
       nuts = world.ring.nuts.keys().filter(nut => world.can_search_for(nut))
-      :search(world.luck.choice(nuts) else return :all_sought)
+      :search(world.luck.choice(nuts) else return :refused(:all_sought))
     }
   }
 }

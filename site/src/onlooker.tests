@@ -1,5 +1,6 @@
 // An onlooker runs a world for a test, and checks every frame of it against a plain ring. It keeps
 // that ring up to date from the deeds, and from what it sees the runners do.
+import ./intents { Intent }
 import ./layout { door }
 import ./lesson { Request, Run, Trip }
 import ./nuts { Body }
@@ -7,7 +8,6 @@ import ./plain_ring { PlainRing }
 import ./ring { NutId }
 import ./runner { Errand, Runner }
 import ./shortcuts { Reach }
-import ./touch { Intent }
 import ./ways { in_words }
 import ./wheel { Hue }
 import ./world { World }
@@ -52,7 +52,7 @@ pub fn Onlooker.act(edit self, intent: Intent) {
       @plain.bring_back()
       @sights.add(:coming_back)
     }
-    :nobody_retired | :crowded_out(_) => expect not @plain.can_bring_back()
+    :refused(:nobody_retired | :crowded_out(_)) => expect not @plain.can_bring_back()
     else => {}
   }
 

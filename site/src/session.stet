@@ -3,10 +3,11 @@ import shading { Vec2, vec2 }
 import widgets/toasts
 import ./chimes
 import ./deeds { Deed }
+import ./intents { Intent }
 import ./layout
 import ./lesson { Request }
 import ./presses { Clicks, Mark, Press }
-import ./touch { Intent }
+import ./touch
 import ./wheel { Hue }
 import ./whims { Whims }
 import ./world { World, step_seconds }
@@ -75,8 +76,8 @@ pub fn teach(request: Request) {
 }
 
 fn act(wanted: Intent) {
-  if wanted.is_refused() and wanted.hint(@world.ring) is some(reason) {
-    toasts.show("{reason}.", duration: 3s)
+  if wanted is :refused(refusal) {
+    toasts.show("{refusal.reason()}.", duration: 3s)
     return
   }
 
@@ -96,7 +97,7 @@ pub fn admit(mark: Mark, scatters: Bool) -> Bool { @clicks.admit(mark, scatters)
 
 pub fn click(time: F64) {
   seen = @pointer else return
-  if @intent == :no_pick { return }
+  if @intent == :pick(:miss) { return }
   if admit(Mark { pixel: seen.uv * window_size(), time }, @intent is :scatter(_)) { act(@intent) }
 }
 

@@ -1,8 +1,8 @@
 import shading { vec2 }
 import ./art/cast
-import ./deeds { Deed }
 import ./helpers/worlds { run_for }
 import ./layout { door, place }
+import ./world { most_nuts }
 
 fn settled(burrows: [Hue], stock: [Hue]) -> World {
   var world = World(burrows, stock)
@@ -22,11 +22,11 @@ test "the ring is for digging, and a burrow for retiring" {
 test "a touch beside a burrow digs a little further off, if there's room" {
   world = settled([0, 90, 115], [])
   expect intent_at(world, door(10)) == :dig(15) and intent_at(world, door(350)) == :dig(345)
-  expect intent_at(world, door(100)) == :crowded
+  expect intent_at(world, door(100)) == :refused(:crowded)
 }
 
 test "the last burrow can't be retired" {
-  expect intent_at(settled([30], []), door(30)) == :last_burrow
+  expect intent_at(settled([30], []), door(30)) == :refused(:last_burrow)
 }
 
 test "a touch leaves a mound alone while it's still rising or falling" {
@@ -44,7 +44,7 @@ test "a touch in the clearing scatters a handful, while there's room" {
   intent_at(world, vec2(9, 9)).carry_out(edit world)
   expect world.ring.nuts.size == most_nuts - 2
   intent_at(world, vec2(9, 9)).carry_out(edit world)
-  expect world.ring.nuts.size == most_nuts and intent_at(world, vec2(9, 9)) == :full
+  expect world.ring.nuts.size == most_nuts and intent_at(world, vec2(9, 9)) == :refused(:full)
 }
 
 test "a touch on a hoard searches for the nearest nut" {
@@ -131,11 +131,12 @@ test "a touch on any part of a nut that's seen in a hoard searches for it, or is
       if is_hidden { continue }
       intent = intent_at(world, point)
       if id % 3 == 0 {
-        expect intent.is_refused() and intent.hint(world.ring) == "This nut is already being sought"
+        expect intent is :refused(_)
+          and intent.hint(world.ring) == "This nut is already being sought"
       } else if body.stage is :hoarded {
         expect intent == :search(id)
       } else {
-        expect intent.is_refused() and intent.hint(world.ring) == "This nut is changing hands"
+        expect intent is :refused(_) and intent.hint(world.ring) == "This nut is changing hands"
       }
     }
   }
@@ -145,7 +146,7 @@ test "where a nut has arrived in a hollow that another hasn't left, a touch goes
   var world = busy_hoard(0, :newcomer, 0)
   for _ in 0..56 { world.step() }
   (beneath, on_top) = (world.nuts.bodies[15], world.nuts.bodies[20])
-  expect beneath.at == on_top.at and intent_at(world, on_top.at) == :changing_hands
+  expect beneath.at == on_top.at and intent_at(world, on_top.at) == :refused(:changing_hands)
 }
 
 test "the half of a nut that shows past a keeper's head is the nut's, and the head is the keeper's" {
@@ -173,11 +174,11 @@ test "a lesson takes a door and then an exact color, and then touches do what th
   usual = places.map(at => intent_at(world, at))
   world.toggle_lesson()
   expect places.map(at => intent_at(world, at))
-    == [:pick_door(90), :no_pick, :no_pick, :no_pick, :no_pick]
+    == [:pick(:door(90)), :pick(:miss), :pick(:miss), :pick(:miss), :pick(:miss)]
 
-  Intent.pick_door(0).carry_out(edit world)
+  Intent.pick(:door(0)).carry_out(edit world)
   expect places.map(at => intent_at(world, at))
-    == [:pick_door(90), :pick_color(10), :pick_color(100), :pick_nut(0), :no_pick]
+    == [:pick(:door(90)), :pick(:color(10)), :pick(:color(100)), :pick(:nut(0)), :pick(:miss)]
   expect places.map(at => intent_at(world, at).hint(world.ring) else "") == [
     "Start at Lime's door",
     "Pick this color, 10°",
@@ -186,18 +187,18 @@ test "a lesson takes a door and then an exact color, and then touches do what th
     "",
   ]
 
-  Intent.pick_nut(0).carry_out(edit world)
+  Intent.pick(:nut(0)).carry_out(edit world)
   expect world.lesson?.color() == 80 and places.map(at => intent_at(world, at)) == usual
 }
 
 test "a lesson can pick the last burrow, one that's still rising, and a nut that's being sought" {
   var world = settled([90], [80, 81])
   world.toggle_lesson()
-  expect intent_at(world, door(90)) == :pick_door(90)
+  expect intent_at(world, door(90)) == :pick(:door(90))
   world.dig(200)
   world.search(0)
   world.step()
-  expect intent_at(world, door(200)) == :pick_door(200)
-  Intent.pick_door(200).carry_out(edit world)
-  expect intent_at(world, world.nuts.bodies[0].at) == :pick_nut(0)
+  expect intent_at(world, door(200)) == :pick(:door(200))
+  Intent.pick(:door(200)).carry_out(edit world)
+  expect intent_at(world, world.nuts.bodies[0].at) == :pick(:nut(0))
 }

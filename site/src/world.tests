@@ -1,11 +1,11 @@
 import ./deeds { Deed }
 import ./helpers/worlds { run_for, steps_in }
+import ./intents { Intent }
 import ./layout
 import ./lesson { Request }
 import ./onlooker { Onlooker, Sight }
 import ./plain_ring { PlainRing }
 import ./session
-import ./touch { Intent }
 
 // The door that each nut leads up to or lies just past, which is whose it looks to be.
 fn seen_keepers(world: World) -> List<Hue> {

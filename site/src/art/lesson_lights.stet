@@ -1,8 +1,8 @@
 // What a lesson adds to the clearing: the ways from the runner's door, and a mark on its color.
 import shading { rgb, white }
 import ../colors { color_of }
+import ../intents { Intent }
 import ../layout { ring_radius }
-import ../touch { Intent }
 import ../world { World }
 import ./beams { Beam }
 
@@ -32,8 +32,8 @@ pub fn ways(world: World) -> List<Beam> {
 // in a bead of that color.
 pub fn mark(world: World, intent: Intent) -> List<Beam> {
   degrees = F32(match intent {
-    :pick_color(hue) => hue
-    :pick_nut(nut) => world.ring.nuts[nut].hue
+    :pick(:color(hue)) => hue
+    :pick(:nut(nut)) => world.ring.nuts[nut].hue
     else => world.lesson?.color() else return []
   })
 

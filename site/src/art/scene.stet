@@ -3,8 +3,8 @@ import browser
 import gpu
 import graphics { Frame, RenderPass, Texture }
 import shading { Camera2d, transparent, vec2 }
+import ../intents { Intent }
 import ../layout
-import ../touch { Intent }
 import ../world { World }
 import ./agouti
 import ./arcs
@@ -16,12 +16,12 @@ import ./flower
 import ./forest
 import ./ground
 import ./lamps { Lamp }
+import ./lesson_lights
 import ./lights
 import ./nut
 import ./paint { Instant }
 import ./preview
 import ./ripples
-import ./lesson_lights
 import ./wreath
 
 // The things that never change, which stay on the GPU.

@@ -4,6 +4,7 @@ import ./card { Card }
 import ./colors
 import ./layout
 import ./session
+import ./window_size
 
 pub view Almanac() {
   live ring = session.world.ring
@@ -13,7 +14,7 @@ pub view Almanac() {
     class="almanac"
     class.teaching={@has_lesson}
     aria-label="Almanac"
-    style.--headroom="{layout.headroom(session.window)}px"
+    style.--headroom="{layout.headroom(window_size.pixels)}px"
   >
     <dl>
       <div><dt>"Burrows"</dt><dd>{@ring.burrows.size}</dd></div>

@@ -9,6 +9,7 @@ import ./almanac { Almanac }
 import ./art/scene { Scenery }
 import ./controls { Controls }
 import ./guide { Guide }
+import ./pointing
 import ./session
 import ./signs { Signs }
 
@@ -39,7 +40,7 @@ task play {
     session.advance(F32(now - last_frame) / 1000)
     last_frame = now
     graphics.resize_to_display(canvas)
-    scenery.draw(canvas, session.world, session.intent)
+    scenery.draw(canvas, session.world, pointing.intent)
   }
 }
 
@@ -50,7 +51,7 @@ fn judge_click(event: PointerEvent) {
   scatters = target.matches("[data-deed=scatter], [data-deed=scatter] *")
   @is_second_click = event.button == 0
     and not target.matches("canvas")
-    and not session.admit(session.mark_of(event), scatters)
+    and not pointing.admit(pointing.mark_of(event), scatters)
 }
 
 // The second click of a double is stopped on its way down, so no control has to look for one. A
@@ -82,14 +83,14 @@ view Page() {
       role="img"
       aria-label="A moonlit clearing, where agoutis keep nuts in burrows around a color wheel."
       on.mount={@screen = element}
-      on.pointerdown={session.press(event)}
-      on.pointermove={session.point(event)}
-      on.pointerup={session.release(event)}
-      on.pointercancel={session.leave()}
-      on.pointerleave={session.leave()}
-      on.keydown.enter={if not event.repeat { session.click(event.time_stamp) }}
-      on.keydown.escape={session.put_cursor_away()}
-      on.blur={session.put_cursor_away()}
+      on.pointerdown={pointing.press(event)}
+      on.pointermove={pointing.point(event)}
+      on.pointerup={pointing.release(event)}
+      on.pointercancel={pointing.leave()}
+      on.pointerleave={pointing.leave()}
+      on.keydown.enter={if not event.repeat { pointing.click(event.time_stamp) }}
+      on.keydown.escape={pointing.put_cursor_away()}
+      on.blur={pointing.put_cursor_away()}
     ></canvas>
     <header>
       <h1>"The Ring of Nut Keepers"</h1>
@@ -111,9 +112,9 @@ view Page() {
 
 // The hint sits halfway to the middle, where it doesn't hide what it's about.
 view Hint() {
-  live hint = session.intent.hint(session.world.ring)
+  live hint = pointing.intent.hint(session.world.ring)
 
-  if @hint is some(hint) and session.pointer is some(pointer) {
+  if @hint is some(hint) and pointing.pointer is some(pointer) {
     <p class="hint" style.left="{25 + pointer.uv.x * 50}%" style.top="{25 + pointer.uv.y * 50}%">
       {hint}
     </p>
@@ -121,7 +122,7 @@ view Hint() {
 }
 
 view Cursor() {
-  if session.pointer is some(pointer) and pointer.is_cursor {
+  if pointing.pointer is some(pointer) and pointer.is_cursor {
     <div class="cursor" style.left="{pointer.uv.x * 100}%" style.top="{pointer.uv.y * 100}%"></div>
   }
 }

@@ -3,9 +3,11 @@ import icons { Icon }
 import shading { Vec2, vec2 }
 import widgets/shortcuts { Command }
 import ./chimes
+import ./clock { Pace }
 import ./deeds { Deed }
 import ./guide
-import ./session { Pace }
+import ./pointing
+import ./session
 
 pub type Order = deed(Deed) | point(Vec2) | lesson | hop | pause | help
 
@@ -33,12 +35,12 @@ pub fn obey(order: Order) {
     :deed(deed) => session.perform(deed)
     :point(direction) => {
       // The canvas takes the focus, so that Enter doesn't press a button.
-      session.move_cursor(direction)
+      pointing.move_cursor(direction)
       Window.focus("clearing")
     }
     :lesson => session.toggle_lesson()
     :hop => session.teach(:hop)
-    :pause => session.set_pace(if session.pace == :paused { :normal } else { :paused })
+    :pause => clock.set_pace(if clock.pace == :paused { :normal } else { :paused })
     :help => guide.open()
   }
 }
@@ -112,8 +114,8 @@ view PaceButton(pace: Pace, children: view()) {
     class="icon small"
     aria-label={pace.label}
     data-tip={pace.label}
-    aria-pressed={session.pace == pace}
-    on.click={session.set_pace(pace)}
+    aria-pressed={clock.pace == pace}
+    on.click={clock.set_pace(pace)}
   >
     children()
   </button>

@@ -1,9 +1,10 @@
 import shading { Vec2, vec2 }
 import test_tabs { BrowserTab, css, wait }
+import ./clock { Pace }
 import ./helpers/reading { card, figures, latest_news }
 import ./helpers/viewer { Hand, click_at, open_page, steer_to }
 import ./layout { door }
-import ./session { Pace, first_world }
+import ./session { first_world }
 
 with test_tabs
 

@@ -7,6 +7,7 @@ import ./names { name_of }
 import ./session
 import ./ways { Offer }
 import ./wheel { Hue }
+import ./window_size
 
 // A sign's post leads this far out, to its door.
 const post_radius: F32 = 90
@@ -46,7 +47,7 @@ fn signs_for(burrows: [Hue], offers: [Offer], em: F32) -> List<Sign> {
 pub view Signs(lesson: Lesson) {
   live burrows = session.world.ring.burrows.keys()
   live offers = lesson.offers(session.world.ring)
-  live scale = session.window.y / layout.camera(session.window).size.y
+  live scale = window_size.pixels.y / layout.camera(window_size.pixels).size.y
   live font_size = (@scale * 8.5).clamp(9, 14)
   live signs = signs_for(@burrows, @offers, @font_size / @scale)
 

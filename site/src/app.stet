@@ -8,6 +8,7 @@ import widgets/tooltips { Tooltips }
 import ./almanac { Almanac }
 import ./art/scene { Scenery }
 import ./controls { Controls }
+import ./double_clicks
 import ./guide { Guide }
 import ./pointing
 import ./session
@@ -15,7 +16,6 @@ import ./signs { Signs }
 
 var screen: HTMLCanvasElement? = none
 var has_gpu: Bool? = none
-var is_second_click = false
 
 // A browser may take its GPU away, as after a long sleep, and then have none for a while.
 task find_gpu {
@@ -44,34 +44,13 @@ task play {
   }
 }
 
-// A click on a control is judged as the pointer is let go, since a label passes its click on as a
-// second one. The canvas asks for itself.
-fn judge_click(event: PointerEvent) {
-  target = browser.event_of(event.handle)?.target_element else return
-  scatters = target.matches("[data-deed=scatter], [data-deed=scatter] *")
-  @is_second_click = event.button == 0
-    and not target.matches("canvas")
-    and not pointing.admit(pointing.mark_of(event), scatters)
-}
-
-// The second click of a double is stopped on its way down, so no control has to look for one. A
-// click that a key made has no `detail`.
-fn stop_second_clicks(page: HTMLElement) {
-  page.on_click(event => {
-    if replace(edit @is_second_click, false) and event.detail > 0 {
-      event.prevent_default()
-      event.stop_propagation()
-    }
-  }, capture: true)
-}
-
 view Page() {
   var keys = Listener()
 
   <main
     class="dark"
-    on.mount={stop_second_clicks(element)}
-    on.pointerup={judge_click(event)}
+    on.mount={double_clicks.stop_second_clicks(element)}
+    on.pointerup={double_clicks.judge_release(event)}
     on.keydown={
       order = @keys.press(event, controls.commands) else return
       if order.repeats() or not event.repeat { controls.obey(order) }

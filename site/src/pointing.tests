@@ -1,3 +1,4 @@
+import shading { vec2 }
 import test_tabs { BrowserTab, css, wait }
 import ./helpers/reading { card, figures, is_paused }
 import ./helpers/viewer { Hand, click_at, open_page, phone, point_at, steer_to, tap_at }

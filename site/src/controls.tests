@@ -230,3 +230,39 @@ test "no notice covers a hoard or leaves the window, even when three come at onc
   expect tab.texts(css(".toast")).size == 1
   expect tab.is_visible("Every hoarded nut is already being sought.")
 }
+
+// How many rows the four deeds take, and what their buttons leave out.
+fn layout_of_deeds(tab: BrowserTab) -> Text {
+  rows = Set.of(tab.bounding_boxes(css("[data-deed]")).map(box => box.y.to_fixed(0))).size
+  var words = rows.with_noun("row", "rows")
+  if not tab.is_visible(css(".deed svg")) { words.add(", no icons") }
+  if not tab.is_visible(css(".deed small")) { words.add(", no tips") }
+  words
+}
+
+test "a window on either side of each limit gets the layout that controls.css lists" {
+  set_time_limit(3m)
+  hand = each(Hand.mouse, Hand.finger)
+  tab = open_page(hand: hand)
+  short = if hand == :finger { 560 } else { 520 }
+  for (width, height, expected) in [
+    (1000, short, "2 rows, no tips"),
+    (1000, short + 1, "4 rows"),
+    (900, 600, "4 rows"),
+    (899, 600, "1 row"),
+    (750, 520, "1 row, no tips"),
+    (750, 521, "1 row"),
+    (705, 1400, "1 row"),
+    (704, 1400, "2 rows"),
+    (704, 800, "1 row, no icons"),
+    (424, 800, "1 row, no icons"),
+    (423, 800, "2 rows"),
+    (373, 800, "2 rows"),
+    (372, 800, "2 rows, no icons"),
+    (340, 651, "2 rows, no icons"),
+    (340, 650, "1 row, no icons"),
+  ] {
+    tab.resize(width, height)
+    expect (width, height, layout_of_deeds(tab)) == (width, height, expected)
+  }
+}

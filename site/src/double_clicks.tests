@@ -2,7 +2,7 @@ import shading { Vec2, vec2 }
 import test_tabs { BrowserTab, css, wait }
 import ./clock { Pace }
 import ./helpers/reading { card, figures, latest_news }
-import ./helpers/viewer { Hand, click_at, open_page, steer_to }
+import ./helpers/viewer { Hand, click_at, middle_of, open_page, steer_to }
 import ./layout { door }
 import ./session { first_world }
 
@@ -79,11 +79,6 @@ fn hit(tab: BrowserTab, hand: Hand, pixel: Vec2) {
   hand.strike(tab, pixel, on: if tab.count(css("dialog")) == 1 { "dialog" } else { "main" })
 }
 
-fn middle_of(tab: BrowserTab, target: Str) -> Vec2 {
-  box = tab.bounding_box(target)
-  vec2(F32(box.x + box.width / 2.0), F32(box.y + box.height / 2.0))
-}
-
 test "a double click on Retire or Dig acts once, on Scatter twice, and quick keys all count" {
   set_time_limit(3m)
   tab = open_page()
@@ -116,7 +111,7 @@ test "a double click or tap on any control but Scatter does just what a single o
   scatter = once.bounding_box("Scatter")
   for box in once.bounding_boxes(css("button, nav label, nav input")) {
     if box == scatter { continue }
-    pixel = vec2(F32(box.x + box.width / 2.0), F32(box.y + box.height / 2.0))
+    pixel = middle_of(box)
     for tab in [once, twice] { hit(tab, hand, pixel) }
     hit(twice, hand, pixel + vec2(3, 0))
     expect (pixel, twice.screen()) == (pixel, once.screen())
@@ -134,7 +129,7 @@ test "the second click doesn't reach what the first one uncovers" {
   for closer in ["Back to the clearing", "outside", "Dismiss"] {
     tab.press(if closer == "Dismiss" { "b" } else { "?" })
     if closer == "Back to the clearing" { tab.focus(closer) }
-    pixel = if closer == "outside" { vec2(960, 400) } else { middle_of(tab, closer) }
+    pixel = if closer == "outside" { vec2(960, 400) } else { middle_of(tab.bounding_box(closer)) }
     hit(tab, hand, pixel)
     wait(400ms)
     hit(tab, hand, pixel)
@@ -147,7 +142,7 @@ test "even the slowest and widest double click leaves the guide open, and a late
   set_time_limit(5m)
   hand = each(Hand.mouse, Hand.finger)
   tab = open_page(hand: hand)
-  pixel = middle_of(tab, "How it works")
+  pixel = middle_of(tab.bounding_box("How it works"))
   hit(tab, hand, pixel)
   wait(480ms)
   hit(tab, hand, pixel + vec2(7, 7))
@@ -163,7 +158,7 @@ test "two clicks are a double just if they're within half a second and 10 pixels
   tab = open_page(hand: hand)
   var burrows = 10
   for (gap, shift, retired) in [(480ms, 9, 1), (520ms, 0, 2), (0ms, 11, 2)] {
-    pixel = middle_of(tab, "Retire")
+    pixel = middle_of(tab.bounding_box("Retire"))
     hit(tab, hand, pixel)
     wait(gap)
     hit(tab, hand, pixel + vec2(F32(shift), 0))

@@ -1,6 +1,6 @@
 import test_tabs { BrowserTab, css, wait }
 import ./layout { door }
-import ./helpers/viewer { click_at, desk, hop, open_page, phone, pick }
+import ./helpers/viewer { click_at, desk, hop, middle_of, open_page, phone, pick }
 import ./world { World }
 
 with test_tabs
@@ -24,7 +24,7 @@ test "each burrow shows its name and the ways that end there, for as long as the
   // A sign is nearer to its own door than to any other.
   burrows = session.first_world().ring.burrows.keys().sorted()
   for k, box in tab.bounding_boxes(css(".sign")) {
-    middle = vec2(F32(box.x + box.width / 2.0), F32(box.y + box.height / 2.0))
+    middle = middle_of(box)
     expect burrows.min_by(burrow => (desk.pixel_at(door(burrow)) - middle).length()) == burrows[k]
   }
 

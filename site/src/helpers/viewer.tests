@@ -2,7 +2,7 @@
 // A *place* is in the clearing's units, from the middle of the ring, and a *pixel* is from the top
 // left of the window.
 import shading { Vec2, vec2 }
-import test_tabs { BrowserTab, becomes_true, css, open_blank_tab, wait }
+import test_tabs { BoundingBox, BrowserTab, becomes_true, css, open_blank_tab, wait }
 import ../layout
 
 // `scale` is the number of pixels in one unit of the clearing.
@@ -39,6 +39,10 @@ pub fn open_page(screen: Screen = desk, hand: Hand = :mouse, frame_rate: Int = 5
 }
 
 // ## Pixels
+
+pub fn middle_of(box: BoundingBox) -> Vec2 {
+  vec2(F32(box.x + box.width / 2.0), F32(box.y + box.height / 2.0))
+}
 
 // A step fails if what it's `on` is covered at that pixel.
 pub fn Hand.put_down(self, tab: BrowserTab, pixel: Vec2, on: Str = "canvas", finger: Int = 1) {

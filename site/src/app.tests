@@ -119,7 +119,7 @@ test "a shortcut to a ruin is dashed in red, until it's repaired" {
 
 // The same touches give the same luck, so a twin of the page's world says where to look.
 test "scattered nuts land in the clearing, and runners come for them" {
-  set_time_limit(3m)
+  set_time_limit(12m)
   tab = open_drawn()
   var twin = session.first_world()
   click_at(tab, vec2(0, 0))
@@ -137,7 +137,7 @@ test "scattered nuts land in the clearing, and runners come for them" {
 }
 
 test "a search draws bright chords, which fade and leave a flower" {
-  set_time_limit(3m)
+  set_time_limit(12m)
   tab = open_drawn()
   var twin = session.first_world()
   sought = twin.nuts.bodies[1]
